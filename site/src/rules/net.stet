@@ -1,0 +1,40 @@
+// A net is a list of strands, which tie the lion to the stakes by way of knots.
+import ./need { Need }
+
+pub const max_knots = 12
+
+pub type KnotId = Int where 0 <= it < max_knots
+pub type StakeId = Int where 0 <= it < 6
+
+// Something that a strand is tied to.
+pub type End = lion | knot(KnotId) | stake(StakeId)
+
+pub data Strand { from: End, to: End, need: Need }
+
+pub fn Strand.joins(self, one: End, other: End) -> Bool {
+  (@from == one and @to == other) or (@from == other and @to == one)
+}
+
+// The lion and some of the knots, with a bit for each knot. No region has a stake in it.
+pub type Region = u16 where it < region_count
+pub const region_count = 1 << max_knots
+
+pub fn is_inside(end: End, region: Region) -> Bool {
+  match end {
+    :lion => true
+    :knot(knot) => (region >> knot) & 1 == 1
+    :stake(_) => false
+  }
+}
+
+pub fn with_knot(region: Region, knot: KnotId) -> Region {
+  claim every end: End {
+    is_inside(end, result) == (is_inside(end, region) or end == :knot(knot))
+  }
+
+  region | (u16(1) << knot)
+}
+
+pub fn Strand.leaves(self, region: Region) -> Bool {
+  is_inside(@from, region) != is_inside(@to, region)
+}
