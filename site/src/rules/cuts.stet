@@ -1,0 +1,101 @@
+// The search for the cheapest way to free the lion.
+import ./freedom { find_hold, is_free, is_tether, no_way_out }
+import ./net { End, Region, Strand, region_count }
+
+pub spec fn printed_dice(strands: [Strand], cut: [Int]) -> Int {
+  range_list(0, strands.size).sum(at => if cut.has(at) { strands[at].need.count } else { 0 })
+}
+
+spec fn price_of(prices: [u16], cut: [Int]) -> Int {
+  range_list(0, prices.size).sum(at => if cut.has(at) { Int(prices[at]) } else { 0 })
+}
+
+spec fn price_round(strands: [Strand], prices: [u16], region: Region) -> Int {
+  require prices.size == strands.size
+
+  range_list(0, strands.size)
+    .sum(at => if strands[at].leaves(region) { Int(prices[at]) } else { 0 })
+}
+
+// The positions of some strands that free the lion, and how many dice they come to.
+pub data Cut { strands: List<Int>, dice: Int }
+
+pub fn cheapest_cut(strands: [Strand]) -> Cut {
+  claim is_free(strands, result.strands)
+  claim result.dice == printed_dice(strands, result.strands)
+  claim every other: [Int] {
+    if is_free(strands, other) { result.dice <= printed_dice(strands, other) }
+  }
+
+  cheapest_at_prices(strands, strands.map(strand => u16(strand.need.count)))
+}
+
+// Any cut leaves the lion in some region, and has to include that region's border. There are only
+// a few thousand regions, so this tries them all.
+pub fn cheapest_at_prices(strands: [Strand], prices: [u16]) -> Cut {
+  require prices.size == strands.size
+  claim is_free(strands, result.strands)
+  claim result.dice == price_of(prices, result.strands)
+  claim every other: [Int] {
+    if is_free(strands, other) { result.dice <= price_of(prices, other) }
+  }
+
+  var best: Region = 0
+  var lowest = border_price(strands, prices, best)
+  for region in 1..region_count {
+    invariant lowest == price_round(strands, prices, best)
+    invariant every tried: Region {
+      if tried < region { lowest <= price_round(strands, prices, tried) }
+    }
+
+    price = border_price(strands, prices, Region(region))
+    if price < lowest { (best, lowest) = (Region(region), price) }
+  }
+
+  prove every other: [Int] {
+    if is_free(strands, other) { lowest <= price_of(prices, other) }
+  } by {
+    includes_a_border(strands, prices, other)
+  }
+
+  Cut { strands: border(strands, best), dice: lowest }
+}
+
+pub fn border(strands: [Strand], region: Region) -> List<Int> {
+  claim every at in 0..strands.size { result.has(at) == strands[at].leaves(region) }
+  claim is_free(strands, result)
+
+  var found = List<Int>()
+  for at, strand in strands {
+    if strand.leaves(region) { found.push(at) }
+  }
+
+  prove every path: [End] { not is_tether(strands, found, path) } by {
+    no_way_out(strands, found, region, path)
+  }
+
+  found
+}
+
+fn border_price(strands: [Strand], prices: [u16], region: Region) -> Int {
+  require prices.size == strands.size
+  claim result == price_round(strands, prices, region)
+
+  var total = 0
+  for at, strand in strands {
+    if strand.leaves(region) { total += prices[at] }
+  }
+
+  total
+}
+
+proof fn includes_a_border(strands: [Strand], prices: [u16], cut: [Int]) {
+  require prices.size == strands.size and is_free(strands, cut)
+  claim any region: Region {
+    price_round(strands, prices, region) <= price_of(prices, cut)
+  }
+
+  if find_hold(strands, cut) is :loose(region) {
+    prove price_round(strands, prices, region) <= price_of(prices, cut)
+  }
+}

@@ -1,0 +1,31 @@
+import ./need { Count }
+import ./samples { a, sample_strands, strand }
+
+test "the cheapest cut counts dice and not strands, and may lie in the middle of the net" {
+  // Beside the lion it's two strands and six dice, and at the stakes two strands and five.
+  expect cheapest_cut(sample_strands()) == Cut { strands: [2, 4, 6], dice: 4 }
+}
+
+test "of two cuts that tie, it's the one nearer the lion" {
+  strands = [strand(a, :stake(0), 2, :odd), strand(:lion, a, 2, :even)]
+  expect cheapest_cut(strands) == Cut { strands: [1], dice: 2 }
+}
+
+test "a lion who isn't tied to a stake needs no cut" {
+  expect cheapest_cut([strand(:lion, a, 2, :odd)]) == Cut { strands: [], dice: 0 }
+}
+
+const few_ends: List<End> = [:lion, :knot(0), :knot(5), :knot(11), :stake(0), :stake(1)]
+type EndChoice = Int where 0 <= it < 6
+type Ties = List<(EndChoice, EndChoice, Count)> where it.size <= 8
+
+test "it agrees with trying every set of strands" (ties: Ties) {
+  strands = ties.map(((from, to, count)) => strand(few_ends[from], few_ends[to], count, :odd))
+  var fewest = Int.max_value()
+  for chosen in 0..(1 << strands.size) {
+    cut = List.filled_by(strands.size, at => Int(at)).filter(at => (chosen >> at) & 1 == 1)
+    if is_free(strands, cut) { fewest = min(fewest, cut.sum(at => strands[at].need.count)) }
+  }
+
+  expect cheapest_cut(strands).dice == fewest
+}
