@@ -6,7 +6,8 @@
 //      \----- B -------/ 4
 //         1   \------------------ stake 1
 //                       6
-import ./need { Count, Need, Pattern }
+import ./game { Game, roll_count }
+import ./need { Count, Face, Need, Pattern }
 import ./net { End, Strand }
 
 pub const a = End.knot(0)
@@ -27,4 +28,9 @@ pub fn sample_strands() -> List<Strand> {
     strand(c, :stake(0), 3, :alike),
     strand(b, :stake(1), 2, :total(9)),
   ]
+}
+
+// A game on that net whose dice come up as given, three to a throw, and then all as fours.
+pub fn sample_game(first_rolls: [Face]) -> Game {
+  Game(sample_strands(), List.filled_by(roll_count, at => first_rolls.get(at) else 4))
 }

@@ -1,0 +1,146 @@
+// One night's gnawing: the turns, the dice and the bites.
+import ./freedom { is_free, is_tether }
+import ./need { Face }
+import ./net { End, Strand }
+
+pub const turn_count = 10
+pub const dice_per_turn = 3
+pub const reroll_count = 3
+
+// Every die that a game could need is rolled at the start, so that the rules need no randomness.
+pub const roll_count = (turn_count + reroll_count) * dice_per_turn
+pub type Rolls = List<Face> where it.size == roll_count
+
+pub type Status = playing | freed | caught
+
+pub type Game {
+  pub readonly strands: List<Strand>,
+  // The dice on each strand, in the order that they were placed.
+  pub readonly bites: List<List<Face>>,
+  // This turn's dice. One that has been placed leaves a gap.
+  pub readonly hand: List<Face?>,
+  pub readonly turns_done: Int where 0 <= it <= turn_count,
+  pub readonly rerolls_left: Int where 0 <= it <= reroll_count,
+  rolls: Rolls,
+}
+  claim @bites.size == @strands.size
+  claim every at in 0..@strands.size { @strands[at].need.allows(@bites[at]) }
+  // Placed dice never move, and the net never changes under them.
+  claim every method { @strands == old @strands and keeps_bites(old @bites, @bites) }
+  // Once it's over, it stays as it ended.
+  claim every pub method {
+    if old @status() != :playing { identical(self, old self) }
+  }
+
+spec fn keeps_bites(before: [List<Face>], after: [List<Face>]) -> Bool {
+  before.size == after.size and every at in 0..before.size {
+    before[at].size <= after[at].size
+      and every slot in 0..before[at].size { after[at][slot] == before[at][slot] }
+  }
+}
+
+pub fn Game.new(take strands: List<Strand>, take rolls: Rolls) -> Game {
+  claim result.turns_done == 0 and result.rerolls_left == 3
+  claim every dice in result.bites { dice.is_empty() }
+
+  bites = List.filled(strands.size, List<Face>())
+  hand = rolls[..dice_per_turn].map(face => some(face))
+  Game { strands, bites, hand, turns_done: 0, rerolls_left: reroll_count, rolls }
+}
+
+pub fn Game.dice_missing(self, strand: Int) -> Int {
+  @strands[strand].need.count - @bites[strand].size
+}
+
+pub fn Game.is_broken(self, strand: Int) -> Bool {
+  claim result == need.is_met(@strands[strand].need, @bites[strand])
+
+  @dice_missing(strand) == 0
+}
+
+pub fn Game.broken(self) -> List<Int> {
+  claim every at in 0..@strands.size { result.has(at) == @is_broken(at) }
+
+  var found = List<Int>()
+  for at in 0..@strands.size {
+    if @is_broken(at) { found.push(at) }
+  }
+
+  found
+}
+
+pub fn Game.status(self) -> Status {
+  claim (result == :freed) == not any path: [End] { is_tether(@strands, @broken(), path) }
+  claim if result != :freed { (result == :caught) == (@turns_done == 10) }
+
+  if is_free(@strands, @broken()) { return :freed }
+  if @turns_done == turn_count { :caught } else { :playing }
+}
+
+pub fn Game.die(self, place: Int) -> Face? { try @hand.get(place) }
+
+pub fn Game.dice_in_hand(self) -> Int { @hand.count(die => die is not none) }
+
+// How many times the dice have been thrown since the opening roll.
+pub fn Game.throws(self) -> Int { @turns_done + reroll_count - @rerolls_left }
+
+pub fn Game.fits(self, face: Face, strand: Int) -> Bool {
+  0 <= strand < @strands.size and @strands[strand].need.allows(@bites[strand] + [face])
+}
+
+// Moves a die from the hand to a strand. Like the other moves, it returns false if it's refused.
+pub fn Game.bite(edit self, place: Int, strand: Int) -> Bool {
+  claim result
+    == (old @status() == :playing
+      and old @die(place) is some(face)
+      and (old self).fits(face, strand))
+  claim if not result { identical(self, old self) }
+  claim if result and old @die(place) is some(face) {
+    @bites[strand] == old @bites[strand] + [face] and @hand[place] is none
+  }
+
+  claim every at in 0..@bites.size { at == strand or @bites[at] == (old @bites)[at] }
+  claim every other: Int { other == place or @die(other) == (old self).die(other) }
+  claim @turns_done == old @turns_done and @rerolls_left == old @rerolls_left
+
+  if @status() != :playing { return false }
+  face = @die(place) else return false
+  if not @fits(face, strand) { return false }
+  @bites[strand].push(face)
+  @hand[place] = none
+  true
+}
+
+// Throws again every die that's still in the hand.
+pub fn Game.reroll(edit self) -> Bool {
+  claim result == old (@status() == :playing and @rerolls_left > 0 and @dice_in_hand() > 0)
+  claim if result { @rerolls_left == old @rerolls_left - 1 } else { identical(self, old self) }
+  claim every place: Int { (@die(place) is none) == ((old self).die(place) is none) }
+  claim @bites == old @bites and @turns_done == old @turns_done
+
+  if @status() != :playing or @rerolls_left == 0 or @dice_in_hand() == 0 { return false }
+  @rerolls_left -= 1
+  thrown = @latest_throw()
+  for place, edit die in @hand {
+    if die is not none { die = thrown[place] }
+  }
+
+  true
+}
+
+// Drops what's left in the hand, and throws the next turn's dice if there is one.
+pub fn Game.end_turn(edit self) -> Bool {
+  claim result == (old @status() == :playing)
+  claim if result { @turns_done == old @turns_done + 1 }
+  claim @bites == old @bites and @rerolls_left == old @rerolls_left
+
+  if @status() != :playing { return false }
+  @turns_done += 1
+  @hand = if @turns_done < turn_count { @latest_throw() } else { [] }
+  true
+}
+
+fn Game.latest_throw(self) -> List<Face?> {
+  first = @throws() * dice_per_turn
+  @rolls[first..first + dice_per_turn].map(face => some(face))
+}

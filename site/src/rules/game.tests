@@ -1,0 +1,67 @@
+import ./samples { sample_game, sample_strands }
+
+test "a strand keeps its bites from turn to turn, and breaks with the last one" {
+  var game = sample_game([5, 1, 1, 1, 4, 1])
+  expect game.bite(0, 6)
+  expect game.hand == [none, 1, 1] and game.broken() == []
+  expect game.end_turn()
+  expect game.bite(1, 6)
+  expect game.bites[6] == [5, 4] and game.broken() == [6]
+}
+
+test "a die is refused if it doesn't fit, is spent, or names no strand" {
+  var game = sample_game([6, 6, 2])
+  expect not game.bite(2, 6)
+  expect game.bite(0, 2)
+  expect not game.bite(0, 5)
+  expect not game.bite(1, 2)
+  expect not game.bite(1, 7) and not game.bite(1, -1) and not game.bite(3, 5)
+}
+
+test "a reroll throws only the dice in the hand, and there are three for the whole game" {
+  var game = sample_game([6, 1, 1, 5, 2, 3])
+  expect game.bite(0, 2) and game.reroll()
+  expect game.hand == [none, 2, 3]
+  expect game.reroll() and game.end_turn() and game.reroll()
+  expect not game.reroll()
+}
+
+test "a reroll isn't spent on an empty hand" {
+  var game = sample_game([1, 1, 1])
+  for place in 0..3 { expect game.bite(place, 5) }
+  expect not game.reroll() and game.rerolls_left == 3
+}
+
+test "the hunters return when the tenth turn ends" {
+  var game = sample_game([])
+  for _ in 0..9 { expect game.end_turn() }
+  for _ in 0..3 { expect game.reroll() }
+  expect game.status() == :playing
+  expect game.end_turn()
+  expect game.status() == :caught and not game.end_turn()
+}
+
+test "the bite that completes a cut ends the game at once" {
+  var game = sample_game([6, 1, 5])
+  expect game.bite(0, 2) and game.bite(1, 4) and game.bite(2, 6) and game.end_turn()
+  expect game.status() == :playing
+  expect game.bite(0, 6)
+  expect game.status() == :freed
+  expect not game.bite(1, 3) and not game.reroll() and not game.end_turn()
+}
+
+type Small = Int where -1 <= it <= 7
+type Move = bite(Small, Small) | reroll | end_turn
+
+test "no run of moves places more dice than the turns gave" (moves: List<Move>, dice: List<Face>) {
+  var game = sample_game(dice)
+  for move in moves {
+    _ = match move {
+      :bite(place, strand) => game.bite(place, strand)
+      :reroll => game.reroll()
+      :end_turn => game.end_turn()
+    }
+
+    expect game.bites.sum(bites => bites.size) + game.dice_in_hand() <= 3 * (game.turns_done + 1)
+  }
+}
