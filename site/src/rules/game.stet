@@ -5,6 +5,7 @@ import ./net { End, Strand }
 
 pub const turn_count = 10
 pub const dice_per_turn = 3
+pub const bites_per_turn = 2
 pub const reroll_count = 3
 
 // Every die that a game could need is rolled at the start, so that the rules need no randomness.
@@ -20,6 +21,7 @@ pub type Game {
   // This turn's dice. One that has been placed leaves a gap.
   pub readonly hand: List<Face?>,
   pub readonly turns_done: Int where 0 <= it <= turn_count,
+  pub readonly bites_left: Int where 0 <= it <= bites_per_turn,
   pub readonly rerolls_left: Int where 0 <= it <= reroll_count,
   rolls: Rolls,
 }
@@ -40,12 +42,20 @@ spec fn keeps_bites(before: [List<Face>], after: [List<Face>]) -> Bool {
 }
 
 pub fn Game.new(take strands: List<Strand>, take rolls: Rolls) -> Game {
-  claim result.turns_done == 0 and result.rerolls_left == 3
+  claim result.turns_done == 0 and result.bites_left == 2 and result.rerolls_left == 3
   claim every dice in result.bites { dice.is_empty() }
 
   bites = List.filled(strands.size, List<Face>())
   hand = rolls[..dice_per_turn].map(face => some(face))
-  Game { strands, bites, hand, turns_done: 0, rerolls_left: reroll_count, rolls }
+  Game {
+    strands,
+    bites,
+    hand,
+    turns_done: 0,
+    bites_left: bites_per_turn,
+    rerolls_left: reroll_count,
+    rolls,
+  }
 }
 
 pub fn Game.dice_missing(self, strand: Int) -> Int {
@@ -79,8 +89,6 @@ pub fn Game.status(self) -> Status {
 
 pub fn Game.die(self, place: Int) -> Face? { try @hand.get(place) }
 
-pub fn Game.dice_in_hand(self) -> Int { @hand.count(die => die is not none) }
-
 // How many times the dice have been thrown since the opening roll.
 pub fn Game.throws(self) -> Int { @turns_done + reroll_count - @rerolls_left }
 
@@ -92,9 +100,10 @@ pub fn Game.fits(self, face: Face, strand: Int) -> Bool {
 pub fn Game.bite(edit self, place: Int, strand: Int) -> Bool {
   claim result
     == (old @status() == :playing
+      and old @bites_left > 0
       and old @die(place) is some(face)
       and (old self).fits(face, strand))
-  claim if not result { identical(self, old self) }
+  claim if result { @bites_left == old @bites_left - 1 } else { identical(self, old self) }
   claim if result and old @die(place) is some(face) {
     @bites[strand] == old @bites[strand] + [face] and @hand[place] is none
   }
@@ -103,22 +112,23 @@ pub fn Game.bite(edit self, place: Int, strand: Int) -> Bool {
   claim every other: Int { other == place or @die(other) == (old self).die(other) }
   claim @turns_done == old @turns_done and @rerolls_left == old @rerolls_left
 
-  if @status() != :playing { return false }
+  if @status() != :playing or @bites_left == 0 { return false }
   face = @die(place) else return false
   if not @fits(face, strand) { return false }
   @bites[strand].push(face)
   @hand[place] = none
+  @bites_left -= 1
   true
 }
 
 // Throws again every die that's still in the hand.
 pub fn Game.reroll(edit self) -> Bool {
-  claim result == old (@status() == :playing and @rerolls_left > 0 and @dice_in_hand() > 0)
+  claim result == old (@status() == :playing and @rerolls_left > 0 and @bites_left > 0)
   claim if result { @rerolls_left == old @rerolls_left - 1 } else { identical(self, old self) }
   claim every place: Int { (@die(place) is none) == ((old self).die(place) is none) }
   claim @bites == old @bites and @turns_done == old @turns_done
 
-  if @status() != :playing or @rerolls_left == 0 or @dice_in_hand() == 0 { return false }
+  if @status() != :playing or @rerolls_left == 0 or @bites_left == 0 { return false }
   @rerolls_left -= 1
   thrown = @latest_throw()
   for place, edit die in @hand {
@@ -131,11 +141,12 @@ pub fn Game.reroll(edit self) -> Bool {
 // Drops what's left in the hand, and throws the next turn's dice if there is one.
 pub fn Game.end_turn(edit self) -> Bool {
   claim result == (old @status() == :playing)
-  claim if result { @turns_done == old @turns_done + 1 }
+  claim if result { @turns_done == old @turns_done + 1 and @bites_left == 2 }
   claim @bites == old @bites and @rerolls_left == old @rerolls_left
 
   if @status() != :playing { return false }
   @turns_done += 1
+  @bites_left = bites_per_turn
   @hand = if @turns_done < turn_count { @latest_throw() } else { [] }
   true
 }

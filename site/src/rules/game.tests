@@ -1,4 +1,4 @@
-import ./samples { sample_game, sample_strands }
+import ./samples { sample_game }
 
 test "a strand keeps its bites from turn to turn, and breaks with the last one" {
   var game = sample_game([5, 1, 1, 1, 4, 1])
@@ -26,9 +26,9 @@ test "a reroll throws only the dice in the hand, and there are three for the who
   expect not game.reroll()
 }
 
-test "a reroll isn't spent on an empty hand" {
+test "after two bites, the third die can't be placed or rerolled" {
   var game = sample_game([1, 1, 1])
-  for place in 0..3 { expect game.bite(place, 5) }
+  expect game.bite(0, 5) and game.bite(1, 5) and not game.bite(2, 5)
   expect not game.reroll() and game.rerolls_left == 3
 }
 
@@ -42,8 +42,8 @@ test "the hunters return when the tenth turn ends" {
 }
 
 test "the bite that completes a cut ends the game at once" {
-  var game = sample_game([6, 1, 5])
-  expect game.bite(0, 2) and game.bite(1, 4) and game.bite(2, 6) and game.end_turn()
+  var game = sample_game([6, 1, 1, 4, 4, 5])
+  expect game.bite(0, 2) and game.bite(1, 4) and game.end_turn() and game.bite(2, 6)
   expect game.status() == :playing
   expect game.bite(0, 6)
   expect game.status() == :freed
@@ -62,6 +62,6 @@ test "no run of moves places more dice than the turns gave" (moves: List<Move>, 
       :end_turn => game.end_turn()
     }
 
-    expect game.bites.sum(bites => bites.size) + game.dice_in_hand() <= 3 * (game.turns_done + 1)
+    expect game.bites.sum(bites => bites.size) + game.bites_left <= 2 * (game.turns_done + 1)
   }
 }

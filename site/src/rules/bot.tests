@@ -1,0 +1,52 @@
+// A fair player, for checking that nets can be won. It gnaws at whichever cut looks quickest, and
+// spreads the dice that don't fit there over the rest.
+import random
+import ./cuts { cheapest_at_prices }
+import ./game { Game, roll_count, turn_count }
+import ./need { Face, Need, faces }
+import ./weave { Level, NetNumber, weave }
+
+pub type Choice = bite(place: Int, strand: Int) | reroll | end_turn
+
+// About how many dice have to be thrown to finish a strand.
+fn effort(need: Need, dice: List<Face>) -> F64 {
+  if dice.size == need.count { return 0.0 }
+  next = faces.filter(face => need.allows(dice + [face]))
+  (6.0 + next.sum(face => effort(need, dice + [face]))) / F64(next.size)
+}
+
+pub fn choose(game: Game) -> Choice {
+  if game.bites_left == 0 { return :end_turn }
+  efforts = List.filled_by(game.strands.size, at => effort(game.strands[at].need, game.bites[at]))
+  plan =
+    cheapest_at_prices(game.strands, efforts.map(dice => u16((dice * 10.0).to_int_clamped(0, 999))))
+  var options = List<(Bool, F64, Choice)>()
+  for place, die in game.hand {
+    face = die else continue
+    for at, strand in game.strands {
+      if not game.fits(face, at) { continue }
+      gain = efforts[at] - effort(strand.need, game.bites[at] + [face])
+      options.push((plan.strands.has(at), gain + efforts[at] / 4.0, :bite(place, at)))
+    }
+  }
+
+  best = options.max_by(option => (option.0, option.1))
+  if best is some((true, _, bite)) { return bite }
+  is_urgent = game.turns_done >= turn_count - 4
+  if is_urgent and game.rerolls_left > 0 { return :reroll }
+  if best is some((_, _, bite)) { bite } else { :end_turn }
+}
+
+pub fn played_out(level: Level, number: NetNumber) -> Game {
+  var rng = random.new(-number)
+  var game = Game(weave(level, number), List.filled_by(roll_count, _ => Face(rng.between(1, 6))))
+  while game.status() == :playing {
+    _ = match choose(game) {
+      :bite(place, strand) => game.bite(place, strand)
+      :reroll => game.reroll()
+      :end_turn => game.end_turn()
+    }
+  }
+
+  game
+}
