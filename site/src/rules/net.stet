@@ -2,9 +2,10 @@
 import ./need { Need }
 
 pub const max_knots = 12
+pub const max_stakes = 6
 
 pub type KnotId = Int where 0 <= it < max_knots
-pub type StakeId = Int where 0 <= it < 6
+pub type StakeId = Int where 0 <= it < max_stakes
 
 // Something that a strand is tied to.
 pub type End = lion | knot(KnotId) | stake(StakeId)
@@ -13,6 +14,16 @@ pub data Strand { from: End, to: End, need: Need }
 
 pub fn Strand.joins(self, one: End, other: End) -> Bool {
   (@from == one and @to == other) or (@from == other and @to == one)
+}
+
+// Everything that has a strand tied to it.
+pub fn ends_of(strands: [Strand]) -> List<End> {
+  var ends = List<End>()
+  for end in strands.flat_map(strand => [strand.from, strand.to]) {
+    if not ends.has(end) { ends.push(end) }
+  }
+
+  ends
 }
 
 // The lion and some of the knots, with a bit for each knot. No region has a stake in it.

@@ -57,7 +57,8 @@ fn draft(level: Level, edit rng: Rng) -> List<Strand> {
     ties.extend([(inner, left, Span.mesh), (inner, right, Span.mesh)])
     if staked.has(side) {
       for outer in [left, right] { ties.push((outer, :stake(StakeId(side)), :guy)) }
-    } else {
+    } else if level.sides > 4 {
+      // On a square, this strand would run straight over the inner knot.
       ties.push((left, right, :rim))
     }
   }

@@ -1,0 +1,178 @@
+// Where everything lies on the board. The net starts as an even web, and then its knots are nudged
+// about until every tag has room.
+import math { tau }
+import random { Rng }
+import ../rules/need { Count }
+import ../rules/net { End, Strand, max_knots }
+import ./point { Point }
+
+pub table Shape | width: F64 | height: F64 {
+  wide          | 1160.0     | 900.0
+  tall          | 800.0      | 1080.0
+}
+
+// The strands that hold the lion start from a noose of this radius.
+pub const noose_radius = 92.0
+
+const margin = 34.0
+const gap = 8.0
+const max_rounds = 60
+const max_tries = 60
+
+pub fn tag_size(count: Count) -> Point { Point(max(62.0, 16.0 + 34.0 * F64(count)), 68.0) }
+
+pub data Rope { from: Point, to: Point, tag: Point }
+
+pub type Layout {
+  pub readonly shape: Shape,
+  // The lion's place, then the knots', then the stakes'.
+  places: List<Point>,
+  // How far along each strand its tag hangs.
+  shares: List<F64>,
+}
+
+fn index_of(end: End) -> Int {
+  match end {
+    :lion => 0
+    :knot(knot) => 1 + knot
+    :stake(stake) => 1 + max_knots + stake
+  }
+}
+
+// Nudging sometimes tangles a crowded net. Then it's spread out again at another angle.
+pub fn Layout.new(strands: [Strand], sides: Int, shape: Shape, seed: Int) -> Layout {
+  var rng = random.new(seed)
+  var tries = 0
+  loop {
+    places = even_web(sides, shape, edit rng)
+    var layout = Layout { shape, places, shares: List.filled(strands.size, 0.5) }
+    has_room = layout.settle(strands)
+    tries += 1
+    if (has_room and not layout.is_tangled(strands)) or tries == max_tries { return layout }
+  }
+}
+
+// Returns whether the tags came to rest.
+fn Layout.settle(edit self, strands: [Strand]) -> Bool {
+  ends = net.ends_of(strands)
+  for _ in 0..max_rounds {
+    var crowding = 0.0
+    for at in 0..strands.size { crowding = max(crowding, @make_room(strands, ends, at)) }
+    if crowding < gap / 4.0 { return true }
+  }
+
+  false
+}
+
+fn Layout.is_tangled(self, strands: [Strand]) -> Bool {
+  ropes = List.filled_by(strands.size, at => @rope(strands, at))
+  ropes.any(
+    one => ropes.any(other => one.separates_ends_of(other) and other.separates_ends_of(one))
+  )
+}
+
+fn Rope.separates_ends_of(self, other: Rope) -> Bool {
+  line = @to - @from
+  line.cross(other.from - @from) * line.cross(other.to - @from) < 0.0
+}
+
+pub fn Layout.place(self, end: End) -> Point { @places[index_of(end)] }
+
+pub fn Layout.rope(self, strands: [Strand], at: Int) -> Rope {
+  to = @place(strands[at].to)
+  var from = @place(strands[at].from)
+  if strands[at].from is :lion { from = from.toward(to, noose_radius / (to - from).length()) }
+  Rope { from, to, tag: from.toward(to, @shares[at]) }
+}
+
+fn even_web(sides: Int, shape: Shape, edit rng: Rng) -> List<Point> {
+  twist = rng.float()
+  var places: List<Point> = [on_ring(shape, 0.0, 0.0)]
+  for knot in 0..max_knots {
+    (offset, reach) = if knot < sides { (0.0, 0.46) } else { (0.5, 0.88) }
+    places.push(
+      on_ring(shape, twist + (F64(knot) + offset) / F64(sides), reach + 0.14 * rng.float())
+    )
+  }
+
+  for stake in 0..net.max_stakes {
+    places.push(on_ring(shape, twist + F64(stake) / F64(sides), 1.2))
+  }
+
+  places
+}
+
+fn on_ring(shape: Shape, turns: F64, reach: F64) -> Point {
+  (x, y) = ((turns * tau).cos() * reach, (turns * tau).sin() * reach)
+  on_board(shape, Point((1.0 + x) * shape.width / 2.0, (1.0 + y) * shape.height / 2.0))
+}
+
+fn on_board(shape: Shape, point: Point, clear: Point = Point(margin, margin)) -> Point {
+  Point(
+    point.x.clamp(clear.x, shape.width - clear.x),
+    point.y.clamp(clear.y, shape.height - clear.y),
+  )
+}
+
+// Moves one strand's tag away from all that it covers, and moves those things the other way.
+// Returns the depth of the worst overlap.
+fn Layout.make_room(edit self, strands: [Strand], ends: [End], at: Int) -> F64 {
+  tag = @rope(strands, at).tag
+  reach = tag_size(strands[at].need.count) / 2.0 + Point(gap, gap)
+  var step = on_board(@shape, tag, clear: reach) - tag
+  var crowding = step.length()
+  for end in ends {
+    away = escape(tag, @place(end), reach + footprint(end))
+    @move_end(end, away * -0.5)
+    step += away
+    crowding = max(crowding, away.length())
+  }
+
+  for other, strand in strands {
+    if other == at { continue }
+    rope = @rope(strands, other)
+    away = escape(tag, rope.tag, reach + tag_size(strand.need.count) / 2.0)
+      + escape(tag, tag.nearest_on(rope.from, rope.to), reach) * 0.5
+    if away == Point {} { continue }
+    @move_tag(strands, other, away * -0.5)
+    step += away
+    crowding = max(crowding, away.length())
+  }
+
+  @move_tag(strands, at, step * 0.5)
+  crowding
+}
+
+table footprint(end: End) -> Point {
+  :lion     => Point(80.0, 80.0)
+  :knot(_)  => Point(10.0, 10.0)
+  :stake(_) => Point(18.0, 24.0)
+}
+
+// The shortest step that takes `point` out of the box that's within `reach` of `center`.
+fn escape(point: Point, center: Point, reach: Point) -> Point {
+  offset = point - center
+  (across, down) = (reach.x - offset.x.abs(), reach.y - offset.y.abs())
+  if across <= 0.0 or down <= 0.0 { return Point {} }
+  if across < down {
+    return Point(if offset.x < 0.0 { -across } else { across }, 0.0)
+  }
+
+  Point(0.0, if offset.y < 0.0 { -down } else { down })
+}
+
+// A tag slides along its strand, and drags the strand's ends with it.
+fn Layout.move_tag(edit self, strands: [Strand], at: Int, step: Point) {
+  rope = @rope(strands, at)
+  slid = (rope.tag + step * 0.5).nearest_on(rope.from, rope.to)
+  @shares[at] =
+    ((slid - rope.from).length() / max((rope.to - rope.from).length(), 1.0)).clamp(0.3, 0.7)
+  @move_end(strands[at].from, step * 0.5)
+  @move_end(strands[at].to, step * 0.5)
+}
+
+fn Layout.move_end(edit self, end: End, step: Point) {
+  if end is not :lion {
+    @places[index_of(end)] = on_board(@shape, @place(end) + step)
+  }
+}
