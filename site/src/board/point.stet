@@ -1,3 +1,5 @@
+import math { pi }
+
 // A place or a step on the board, with y pointing down.
 pub data Point { x: F64 = 0.0, y: F64 = 0.0 }
 pub Point is vector
@@ -5,6 +7,8 @@ pub Point is vector
 pub fn Point.new(x: F64, y: F64) -> Point { Point { x, y } }
 
 pub fn Point.length(self) -> F64 { (@x * @x + @y * @y).sqrt() }
+
+pub fn Point.degrees(self) -> F64 { @y.atan2(@x) * 180.0 / pi }
 
 // Its sign says which side of this direction `other` is on.
 pub fn Point.cross(self, other: Point) -> F64 { @x * other.y - @y * other.x }

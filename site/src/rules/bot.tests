@@ -3,7 +3,7 @@
 import random
 import ./cuts { cheapest_at_prices }
 import ./game { Game, roll_count, turn_count }
-import ./need { Face, Need, faces }
+import ./need { Face, Need }
 import ./weave { Level, NetNumber, weave }
 
 pub type Choice = bite(place: Int, strand: Int) | reroll | end_turn
@@ -11,7 +11,7 @@ pub type Choice = bite(place: Int, strand: Int) | reroll | end_turn
 // About how many dice have to be thrown to finish a strand.
 fn effort(need: Need, dice: List<Face>) -> F64 {
   if dice.size == need.count { return 0.0 }
-  next = faces.filter(face => need.allows(dice + [face]))
+  next = need.next_faces(dice)
   (6.0 + next.sum(face => effort(need, dice + [face]))) / F64(next.size)
 }
 

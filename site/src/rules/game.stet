@@ -1,4 +1,5 @@
 // One night's gnawing: the turns, the dice and the bites.
+import json { Json }
 import ./freedom { is_free, is_tether }
 import ./need { Face }
 import ./net { End, Strand }
@@ -33,6 +34,8 @@ pub type Game {
   claim every pub method {
     if old @status() != :playing { identical(self, old self) }
   }
+
+pub Game is Json
 
 spec fn keeps_bites(before: [List<Face>], after: [List<Face>]) -> Bool {
   before.size == after.size and every at in 0..before.size {

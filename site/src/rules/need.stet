@@ -1,4 +1,5 @@
 // What a strand asks for, and which dice it will take on the way there.
+import json { Json }
 
 pub type Face = Int where 1 <= it <= 6
 pub type Count = Int where 1 <= it <= 3
@@ -9,6 +10,7 @@ pub type Pattern = exactly(Face) | odd | even | low | high | alike | run | total
 
 // A strand breaks when it holds `count` dice that make its pattern, in any order.
 pub data Need { count: Count, pattern: Pattern } where is_possible(count, pattern)
+pub Need is Json
 
 fn is_possible(count: Count, pattern: Pattern) -> Bool {
   if pattern is :total(total) { count <= total <= 6 * count } else { true }
@@ -46,6 +48,10 @@ pub fn Need.allows(self, dice: [Face]) -> Bool {
     :run => fits_in_run(dice, @count)
     :total(total) => missing <= Int(total) - dice.sum() <= 6 * missing
   }
+}
+
+pub fn Need.next_faces(self, dice: [Face]) -> List<Face> {
+  faces.filter(face => @allows(dice + [face]))
 }
 
 fn fits_in_run(dice: [Face], length: Count) -> Bool {

@@ -1,6 +1,5 @@
 fn next_faces(count: Count, pattern: Pattern, dice: List<Face>) -> List<Face> {
-  need = Need { count, pattern }
-  faces.filter(face => need.allows(dice + [face]))
+  Need { count, pattern }.next_faces(dice)
 }
 
 test "a pair starts with anything, and then wants the same again" {

@@ -1,4 +1,5 @@
 // A net is a list of strands, which tie the lion to the stakes by way of knots.
+import json { Json }
 import ./need { Need }
 
 pub const max_knots = 12
@@ -11,6 +12,7 @@ pub type StakeId = Int where 0 <= it < max_stakes
 pub type End = lion | knot(KnotId) | stake(StakeId)
 
 pub data Strand { from: End, to: End, need: Need }
+pub Strand is Json
 
 pub fn Strand.joins(self, one: End, other: End) -> Bool {
   (@from == one and @to == other) or (@from == other and @to == one)

@@ -1,5 +1,6 @@
 // Makes a fresh net from a number. Every net is a web of two rings of knots round the lion, with
 // some strands left out and some stakes driven in outside.
+import json { Json }
 import random { Rng }
 import ./cuts { border, cheapest_cut }
 import ./need { Count, Face, Need, Pattern }
@@ -12,6 +13,8 @@ pub table Level | title: Str | sides: Int | stakes: Int | most_strands: Int | le
   net   | "Hunting net" | 5 | 4 | 22 | 13 | 0.4
   great | "King's net"  | 6 | 5 | 26 | 16 | 0.3
 }
+
+pub Level is Json
 
 pub type NetNumber = Int where 1 <= it <= max_net_number
 pub const max_net_number = 999_999

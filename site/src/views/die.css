@@ -1,0 +1,3 @@
+.die { display: block; width: 100%; height: auto; }
+rect { fill: var(--die, #fffaf0); }
+circle { fill: var(--pip, var(--ink)); }

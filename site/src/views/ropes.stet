@@ -1,0 +1,55 @@
+// The net itself: its strands, knots and stakes.
+import ../board/layout { Rope }
+import ../board/point { Point }
+import ../rules/need { Count }
+
+// A strand is as thick as its count. A broken one is two frayed ends that have sprung apart.
+pub view Strand(rope: Rope, count: Count, is_broken: Bool, ...g) {
+  live width = 4.0 + 2.5 * F64(count)
+
+  <g class="strand" class.broken={is_broken} ...>
+    if is_broken {
+      <FrayedEnd from={rope.from} gap={rope.tag} width={@width}/>
+      <FrayedEnd from={rope.to} gap={rope.tag} width={@width}/>
+    } else {
+      <Cord path="M {rope.from.svg()} L {rope.to.svg()}" width={@width}/>
+    }
+  </g>
+}
+
+pub view Cord(path: Str, width: F64) {
+  <path class="edge" d={path} stroke-width={width + 3.0}/>
+  <path class="cord" d={path} stroke-width={width}/>
+  <path class="twist" d={path} stroke-width={width}/>
+}
+
+view FrayedEnd(from: Point, gap: Point, width: F64) {
+  live line = gap - from
+  live length = @line.length() * 0.5
+
+  <g transform="translate({from.svg()}) rotate({@line.degrees()})">
+    <g class="frayed">
+      <path
+        class="fibers"
+        d="M {@length} 14 l 15 1 m -15 -1 l 15 9 m -15 -9 l 10 14 m -10 -14 l 3 15"
+      />
+      <Cord path="M 0 0 Q {@length * 0.6} -6 {@length} 14" width={width}/>
+    </g>
+  </g>
+}
+
+pub view Knot(place: Point) {
+  <g class="knot" transform="translate({place.svg()})">
+    <circle r="12"/>
+    <path d="M -8 -7 q 8 6 4 17 M 0 -11 q 8 7 5 20"/>
+  </g>
+}
+
+pub view Stake(place: Point) {
+  <g class="stake" transform="translate({place.svg()})">
+    <ellipse class="earth" cy="21" rx="25" ry="9"/>
+    <path class="post" d="M -12 -22 H 12 L 10 12 L 4 23 H -4 L -10 12 Z"/>
+    <ellipse class="top" cy="-22" rx="14" ry="6"/>
+    <Cord path="M -12 -3 q 12 6 24 0 M -11 5 q 11 6 22 0" width={5.0}/>
+  </g>
+}

@@ -1,0 +1,38 @@
+.tag {
+  position: absolute;
+  translate: -50% -50%;
+  display: flex;
+  flex-direction: column;
+  align-items: center;
+  justify-content: center;
+  gap: calc(3 * var(--unit));
+  min-width: 0;
+  min-height: 0;
+  padding: 0;
+  border: 0;
+  border-radius: calc(11 * var(--unit));
+  background: var(--paper);
+  color: var(--ink);
+  box-shadow: 0 calc(3 * var(--unit)) 0 #0007;
+  transition: scale 0.2s, background-color 0.2s, box-shadow 0.2s;
+}
+
+.need { font: 700 calc(23 * var(--unit)) / 1 var(--font-sans); white-space: nowrap; }
+.slots { display: flex; gap: calc(4 * var(--unit)); }
+
+.slot {
+  width: calc(30 * var(--unit));
+  height: calc(30 * var(--unit));
+  border-radius: 20%;
+  background: #3a24101c;
+  box-shadow: inset 0 0 0 calc(1.5 * var(--unit)) #3a241045;
+}
+
+.forced { --die: transparent; --pip: #3a241070; }
+.filled { --die: #a8321e; --pip: #fff; animation: land 0.3s ease-out; }
+
+.tag.broken { scale: 0.72; background: transparent; box-shadow: none; }
+.broken .need { display: none; }
+.broken .filled { --die: #0d1426; --pip: #aab4d4; }
+
+@keyframes land { from { scale: 2.2; opacity: 0; } }

@@ -1,0 +1,38 @@
+// The label that hangs on a strand, with a slot for each die that it needs.
+import ../board/layout { tag_size }
+import ../play
+import ../words
+import ./die { Die }
+
+pub view Tag(at: Int) {
+  live strand = play.strands[at]
+  live dice = play.game.bites[at]
+  live place = play.layout.rope(play.strands, at).tag
+  live size = tag_size(@strand.need.count)
+  live shape = play.layout.shape
+  live name = "From {words.end_name(@strand.from)} to {words.end_name(@strand.to)}"
+
+  <button
+    id="strand-{at}"
+    class="plain tag"
+    class.broken={play.game.is_broken(at)}
+    style.left="{100.0 * @place.x / @shape.width}%"
+    style.top="{100.0 * @place.y / @shape.height}%"
+    style.width="{100.0 * @size.x / @shape.width}%"
+    style.height="{100.0 * @size.y / @shape.height}%"
+    aria-label="{@name}. {words.progress(@strand.need, @dice)}"
+  >
+    <span class="need">{words.tag_label(@strand.need)}</span>
+    <span class="slots">
+      for slot in 0..@strand.need.count {
+        if @dice.get(slot) is some(face) {
+          <span class="slot filled"><Die face={face}/></span>
+        } else if slot == @dice.size and @strand.need.next_faces(@dice) is [only] {
+          <span class="slot forced"><Die face={only}/></span>
+        } else {
+          <span class="slot"></span>
+        }
+      }
+    </span>
+  </button>
+}
