@@ -1,7 +1,11 @@
 // The clearing. Its picture is SVG, and the tags are buttons that lie over that.
 import ../board/layout { noose_radius }
+import ../board/point { Point }
 import ../play
 import ../rules/net { ends_of }
+import ../rules/outlook { nearest_cut }
+import ./ground { Ground }
+import ./lion { Lion, Mood }
 import ./ropes { Cord, Knot, Stake, Strand }
 import ./tag { Tag }
 
@@ -10,6 +14,7 @@ pub view Board() {
 
   <div class="board {@shape.name}-board">
     <svg viewBox="0 0 {@shape.width} {@shape.height}" role="img" aria-label="The lion in the net">
+      <Ground shape={@shape} seed={play.number}/>
       for at, strand in play.strands key at {
         <Strand
           id="rope-{at}"
@@ -21,7 +26,7 @@ pub view Board() {
       for end in ends_of(play.strands) key end {
         place = play.layout.place(end)
         match end {
-          :lion => <g transform="translate({place.svg()})"><Noose/></g>
+          :lion => <Captive place={place}/>
           :knot(_) => <Knot place={place}/>
           :stake(_) => <Stake place={place}/>
         }
@@ -33,8 +38,28 @@ pub view Board() {
   </div>
 }
 
-view Noose() {
+live mood: Mood = if play.status == :freed {
+  :joyful
+} else if play.status == :playing and nearest_cut(play.game).dice <= 3 {
+  :hopeful
+} else if play.game.turns_done >= 7 {
+  :afraid
+} else {
+  :glum
+}
+
+view Captive(place: Point) {
   radius = noose_radius
 
-  <Cord path="M {radius} 0 A 1 1 0 0 0 {-radius} 0 A 1 1 0 0 0 {radius} 0" width={9.0}/>
+  <g transform="translate({place.svg()})">
+    <circle r={radius} fill="#0b102455"/>
+    <Cord path="M {radius} 0 A 1 1 0 0 0 {-radius} 0 A 1 1 0 0 0 {radius} 0" width={9.0}/>
+    <Lion mood={@mood}/>
+    if play.status != :freed {
+      <Cord
+        path="M -84 36 Q -10 70 87 28 M 58 -70 Q 72 10 20 89 M -86 -32 Q -20 -84 72 -56"
+        width={4.5}
+      />
+    }
+  </g>
 }
