@@ -9,6 +9,9 @@
   --paper: #f4e7c8;
   --ink: #2c1c10;
   --rope: #d2a96a;
+  --panel: #1c2546;
+  --haze: #aab4d4;
+  --glow: #c4ffd4;
   --gold: #ffc94d;
 }
 
@@ -34,4 +37,5 @@ body { background: var(--night); }
 .masthead { grid-area: masthead; }
 h1 { margin: 0; font-size: 2rem; color: var(--gold); }
 
+.panel { grid-area: panel; display: grid; gap: 0.9rem; align-content: start; }
 .stage { grid-area: stage; container-type: size; display: grid; place-items: center; }

@@ -1,5 +1,6 @@
 import ./play
 import ./views/board { Board }
+import ./views/tray { Tray }
 
 view Page() {
   <main class="dark table">
@@ -7,5 +8,6 @@ view Page() {
       <h1>"Gnaw the Lion Free"</h1>
     </header>
     <div class="stage"><Board key={(play.level, play.number)}/></div>
+    <div class="panel"><Tray/></div>
   </main>
 }

@@ -5,7 +5,7 @@ with test_tabs
 
 test "each strand shows its need, with a slot for each die" {
   tab = open_sample([])
-  expect tab.texts(css(".need")) == ["run", "odd", "a 6", "even", "1s, 2s", "triple", "= 9"]
+  expect tab.texts(css(".need")) == ["run", "odd", "a 6", "even", "1s, 2s", "triple", "sum 9"]
   for at, count in [3, 3, 1, 2, 1, 3, 2] { expect tab.count(css("#strand-{at} .slot")) == count }
   expect tab.name_of(tag(6)) == "From knot 2 to stake 2. Needs two dice that total 9."
 }

@@ -1,5 +1,5 @@
 import json
-import test_tabs { BrowserTab, css, open_blank_tab }
+import test_tabs { BrowserTab, css, open_blank_tab, wait }
 import ./night { Night }
 import ./rules/need { Face }
 import ./rules/samples { sample_game }
@@ -18,3 +18,29 @@ pub fn open_sample(rolls: [Face]) -> BrowserTab {
 }
 
 pub fn tag(strand: Int) -> Text { css("#strand-{strand}") }
+pub fn die(place: Int) -> Text { css("#die-{place}") }
+
+pub fn bite(tab: BrowserTab, place: Int, strand: Int) {
+  tab.click(die(place))
+  tab.click(tag(strand))
+}
+
+pub fn end_turn(tab: BrowserTab) {
+  tab.click(css("#end-turn"))
+  wait(1s)
+}
+
+pub fn advice(tab: BrowserTab) -> Text { tab.texts(css(".advice")).join("") }
+
+// The dice are read by counting their pips, and a gap counts as 0.
+pub fn hand(tab: BrowserTab) -> List<Int> {
+  List.filled_by(3, place => tab.count(css("#die-{place} circle")))
+}
+
+pub fn dice_on(tab: BrowserTab, strand: Int) -> List<Int> {
+  slots = List.filled_by(
+    3,
+    slot => tab.count(css("#strand-{strand} .filled:nth-child({slot + 1}) circle")),
+  )
+  slots.filter(pips => pips > 0)
+}

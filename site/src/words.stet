@@ -18,7 +18,7 @@ pub fn tag_label(need: Need) -> Text {
     :high => "5s, 6s"
     :alike => if need.count == 2 { "pair" } else { "triple" }
     :run => "run"
-    :total(total) => "= {total}"
+    :total(total) => "sum {total}"
   }
 }
 

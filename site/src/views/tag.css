@@ -17,7 +17,7 @@
   transition: scale 0.2s, background-color 0.2s, box-shadow 0.2s;
 }
 
-.need { font: 700 calc(23 * var(--unit)) / 1 var(--font-sans); white-space: nowrap; }
+.need { font: 700 calc(22 * var(--unit)) / 1 var(--font-sans); white-space: nowrap; }
 .slots { display: flex; gap: calc(4 * var(--unit)); }
 
 .slot {
@@ -30,6 +30,14 @@
 
 .forced { --die: transparent; --pip: #3a241070; }
 .filled { --die: #a8321e; --pip: #fff; animation: land 0.3s ease-out; }
+
+.tag:hover, .tag:focus-visible { scale: 1.08; }
+.unfit { background: #a9a697; }
+
+.fits {
+  background: var(--glow);
+  box-shadow: 0 0 0 calc(3 * var(--unit)) #fff, 0 0 calc(26 * var(--unit)) var(--glow);
+}
 
 .tag.broken { scale: 0.72; background: transparent; box-shadow: none; }
 .broken .need { display: none; }

@@ -10,17 +10,21 @@ pub view Tag(at: Int) {
   live place = play.layout.rope(play.strands, at).tag
   live size = tag_size(@strand.need.count)
   live shape = play.layout.shape
+  live fits = play.held_face is some(face) and play.game.fits(face, at)
   live name = "From {words.end_name(@strand.from)} to {words.end_name(@strand.to)}"
 
   <button
     id="strand-{at}"
     class="plain tag"
     class.broken={play.game.is_broken(at)}
+    class.fits={@fits}
+    class.unfit={play.held is not none and not @fits}
     style.left="{100.0 * @place.x / @shape.width}%"
     style.top="{100.0 * @place.y / @shape.height}%"
     style.width="{100.0 * @size.x / @shape.width}%"
     style.height="{100.0 * @size.y / @shape.height}%"
     aria-label="{@name}. {words.progress(@strand.need, @dice)}"
+    on.click={play.choose_strand(at)}
   >
     <span class="need">{words.tag_label(@strand.need)}</span>
     <span class="slots">
