@@ -1,5 +1,6 @@
 import ./play
 import ./views/board { Board }
+import ./views/horizon { Horizon }
 import ./views/tray { Tray }
 
 view Page() {
@@ -7,6 +8,7 @@ view Page() {
     <header class="masthead">
       <h1>"Gnaw the Lion Free"</h1>
     </header>
+    <Horizon turns_done={play.game.turns_done} is_freed={play.status == :freed}/>
     <div class="stage"><Board key={(play.level, play.number)}/></div>
     <div class="panel"><Tray/></div>
   </main>

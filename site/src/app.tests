@@ -1,5 +1,5 @@
 import test_tabs { css, open_tab }
-import ./helpers { open_sample, tag }
+import ./helpers { end_turn, open_sample, tag }
 
 with test_tabs
 
@@ -27,4 +27,14 @@ test "a reload keeps the net, and a new visit gets a fresh one" {
   tab.reload()
   expect tab.texts(css(".need")) == needs
   expect open_tab("/").texts(css(".need")) != needs
+}
+
+test "the hunters come a step nearer each turn" {
+  tab = open_sample([])
+  for turn in 1..=10 {
+    expect tab.is_visible("Turn {turn} of 10") and tab.count(css(".trodden")) == turn
+    end_turn(tab)
+  }
+
+  expect tab.is_visible("Turn 10 of 10") and tab.is_visible("The hunters are here")
 }

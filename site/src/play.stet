@@ -11,6 +11,7 @@ var shape = shape_for_window()
 
 // The place in the hand of the die that has been picked up.
 pub var held: Int? = none
+pub var last_bitten: Int? = none
 pub var remark: Remark? = none
 
 pub live game = @tonight.game
@@ -57,6 +58,7 @@ pub fn choose_strand(strand: Int) {
 
   if @tonight.game.bite(place, strand) {
     @held = none
+    @last_bitten = strand
     @remark = :bitten(strand)
   } else {
     @remark = :refused(strand)

@@ -92,6 +92,8 @@ pub fn Game.status(self) -> Status {
 
 pub fn Game.die(self, place: Int) -> Face? { try @hand.get(place) }
 
+pub fn Game.dice_placed(self) -> Int { @bites.sum(dice => dice.size) }
+
 // How many times the dice have been thrown since the opening roll.
 pub fn Game.throws(self) -> Int { @turns_done + reroll_count - @rerolls_left }
 

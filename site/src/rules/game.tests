@@ -62,6 +62,6 @@ test "no run of moves places more dice than the turns gave" (moves: List<Move>, 
       :end_turn => game.end_turn()
     }
 
-    expect game.bites.sum(bites => bites.size) + game.bites_left <= 2 * (game.turns_done + 1)
+    expect game.dice_placed() + game.bites_left <= 2 * (game.turns_done + 1)
   }
 }

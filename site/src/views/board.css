@@ -10,3 +10,4 @@
 .tall-board { --across: 800; --down: 1080; }
 
 svg { display: block; width: 100%; height: auto; overflow: visible; }
+.overlay { position: absolute; inset: 0; pointer-events: none; }

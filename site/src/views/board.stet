@@ -1,11 +1,12 @@
 // The clearing. Its picture is SVG, and the tags are buttons that lie over that.
-import ../board/layout { noose_radius }
+import ../board/layout { noose_radius, tag_size }
 import ../board/point { Point }
 import ../play
 import ../rules/net { ends_of }
 import ../rules/outlook { nearest_cut }
 import ./ground { Ground }
 import ./lion { Lion, Mood }
+import ./mouse { Mouse }
 import ./ropes { Cord, Knot, Stake, Strand }
 import ./tag { Tag }
 
@@ -35,7 +36,19 @@ pub view Board() {
     <div role="group" aria-label="Strands">
       for at in 0..play.strands.size { <Tag at={at}/> }
     </div>
+    <svg class="overlay" viewBox="0 0 {@shape.width} {@shape.height}" aria-hidden="true">
+      <Mouse place={mouse_place()} bite_count={play.game.dice_placed()}/>
+    </svg>
   </div>
+}
+
+// She sits on the tag that she last bit, and before and afterward on the lion.
+fn mouse_place() -> Point {
+  lion = play.layout.place(:lion)
+  if play.status == :freed { return lion + Point(-10.0, -84.0) }
+  strand = play.last_bitten else return lion + Point(52.0, 84.0)
+  height = if play.game.is_broken(strand) { 24.0 } else { tag_size(1).y }
+  play.layout.rope(play.strands, strand).tag - Point(0.0, height / 2.0)
 }
 
 live mood: Mood = if play.status == :freed {

@@ -1,0 +1,28 @@
+.horizon { grid-area: horizon; position: relative; overflow: hidden; border-radius: 18px; }
+svg { display: block; width: 100%; }
+
+p {
+  position: absolute;
+  inset: 0.55rem 0.9rem auto;
+  display: flex;
+  align-items: baseline;
+  justify-content: space-between;
+  margin: 0;
+  color: #fff;
+  font-family: var(--font-heading);
+  text-shadow: 0 1px 3px #000a;
+}
+
+strong { font-size: 1.25rem; }
+span { font-size: 0.95rem; font-style: italic; }
+
+.shadow { fill: #080b18; }
+.branches { fill: none; stroke: #080b18; stroke-width: 4; stroke-linecap: round; stroke-linejoin: round; }
+.thin { stroke-width: 2; }
+.step { fill: #3a4470; }
+.trodden { fill: #ff9d3c; }
+
+.hunters, .dawn { transition: translate 0.9s ease-in-out, opacity 0.9s; }
+.flicker { animation: flicker 0.3s infinite alternate; }
+
+@keyframes flicker { to { opacity: 0.55; } }
