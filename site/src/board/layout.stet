@@ -17,7 +17,7 @@ pub const noose_radius = 92.0
 const margin = 34.0
 const gap = 8.0
 const max_rounds = 60
-const max_tries = 60
+const max_tries = 200
 
 pub fn tag_size(count: Count) -> Point { Point(max(62.0, 16.0 + 34.0 * F64(count)), 68.0) }
 

@@ -52,5 +52,5 @@ test "tags have room, and ropes never cross" {
 
 test "nets that once came out crowded on a phone have room" {
   for number in [667, 2394] { expect faults(:net, number, :tall) == [] }
-  for number in [2275, 2978] { expect faults(:great, number, :tall) == [] }
+  for number in [867, 2275, 2978] { expect faults(:great, number, :tall) == [] }
 }

@@ -9,9 +9,9 @@ import ./net { End, KnotId, Region, StakeId, Strand, region_count }
 // `sides` is the number of knots in each ring, and the cheapest cut takes at least `least_dice`.
 pub table Level | title: Str | sides: Int | stakes: Int | most_strands: Int | least_dice: Int
     | ease: F64 {
-  snare | "Snare"       | 4 | 3 | 17 | 10 | 0.6
-  net   | "Hunting net" | 5 | 4 | 22 | 13 | 0.4
-  great | "King's net"  | 6 | 5 | 26 | 16 | 0.3
+  snare | "Snare"       | 4 | 3 | 19 | 10 | 0.6
+  net   | "Hunting net" | 5 | 4 | 25 | 13 | 0.4
+  great | "King's net"  | 6 | 5 | 29 | 16 | 0.3
 }
 
 pub Level is Json
@@ -31,6 +31,7 @@ pub fn weave(level: Level, number: NetNumber) -> List<Strand> {
 // and at the stakes. None of them may be the cheapest.
 fn is_worth_playing(level: Level, strands: [Strand]) -> Bool {
   if strands.size > level.most_strands or has_loose_knot(level, strands) { return false }
+  if gaps_in_inner_ring(level, strands) > 2 { return false }
   circles: List<Region> = [0, Region((1 << level.sides) - 1), region_count - 1]
   obvious = circles.map(region => dice_on(strands, border(strands, region)))
 
@@ -41,6 +42,13 @@ fn is_worth_playing(level: Level, strands: [Strand]) -> Bool {
 }
 
 fn dice_on(strands: [Strand], cut: [Int]) -> Int { cut.sum(at => strands[at].need.count) }
+
+// Without that ring, a net falls into separate wedges, and no cut bears on another.
+fn gaps_in_inner_ring(level: Level, strands: [Strand]) -> Int {
+  level.sides - strands.count(
+    strand => strand.from is :knot(_) and strand.to is :knot(id) and id < level.sides
+  )
+}
 
 fn has_loose_knot(level: Level, strands: [Strand]) -> Bool {
   any id in 0..2 * level.sides {
@@ -85,7 +93,7 @@ fn outer_knot(level: Level, side: Int) -> End {
 // The places for a strand, how often one is tied there, and the counts that it's drawn from.
 table Span | chance: F64 | counts: [Count] {
   spoke    | 1.0         | [3]
-  ring     | 0.45        | [1, 1, 2]
+  ring     | 0.75        | [1, 1, 2]
   mesh     | 0.7         | [1, 2, 2, 3, 3]
   rim      | 1.0         | [1, 2]
   guy      | 1.0         | [2, 2, 3]
