@@ -15,6 +15,9 @@
   --gold: #ffc94d;
 }
 
+button:not(.plain, .primary, .ghost) { background: #313c6b; color: #fff; }
+button:not(.plain, .primary, .ghost):enabled:hover { background: #3d4a82; }
+
 body { background: var(--night); }
 
 .table {

@@ -1,5 +1,6 @@
 import ./play
 import ./views/board { Board }
+import ./views/ending { Ending }
 import ./views/horizon { Horizon }
 import ./views/tray { Tray }
 
@@ -10,6 +11,8 @@ view Page() {
     </header>
     <Horizon turns_done={play.game.turns_done} is_freed={play.status == :freed}/>
     <div class="stage"><Board key={(play.level, play.number)}/></div>
-    <div class="panel"><Tray/></div>
+    <div class="panel">
+      if play.outcome is some(verdict) { <Ending verdict={verdict}/> } else { <Tray/> }
+    </div>
   </main>
 }

@@ -1,5 +1,8 @@
-import test_tabs { css, open_tab }
-import ./helpers { end_turn, open_sample, tag }
+import json
+import test_tabs { BrowserTab, css, open_tab, wait }
+import ./helpers { bite, end_turn, open_sample, tag }
+import ./night { Night }
+import ./rules/bot
 
 with test_tabs
 
@@ -37,4 +40,26 @@ test "the hunters come a step nearer each turn" {
   }
 
   expect tab.is_visible("Turn 10 of 10") and tab.is_visible("The hunters are here")
+}
+
+// Lets the bot make up to this many moves, through the page's own controls.
+fn autoplay(tab: BrowserTab, moves: Int) {
+  for _ in 0..moves {
+    game = json.decode<Night>(tab.stored(:tab, "night") else "").game
+    if game.status() != :playing { return }
+    match bot.choose(game) {
+      :bite(place, strand) => bite(tab, place, strand)
+      :reroll => tab.click(css("#reroll"))
+      :end_turn => tab.click(css("#end-turn"))
+    }
+
+    wait(600ms)
+  }
+}
+
+test "a whole game on a fresh net comes to an ending" {
+  set_time_limit(2m)
+  tab = open_tab("/")
+  autoplay(tab, 33)
+  expect tab.is_visible(css(".ending")) and tab.count(css(".tag.shown")) >= 5
 }

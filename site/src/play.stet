@@ -3,8 +3,11 @@ import json
 import ./board/layout { Layout, Shape }
 import ./coach { Remark }
 import ./night { Night, any_number, deal }
+import ./rules/verdict { Verdict, judge }
 
 const storage_key = "night"
+
+pub type Comparison = cheapest | yours
 
 pub var tonight = resume() else deal(:net, any_number())
 var shape = shape_for_window()
@@ -13,6 +16,7 @@ var shape = shape_for_window()
 pub var held: Int? = none
 pub var last_bitten: Int? = none
 pub var remark: Remark? = none
+pub var shown = Comparison.cheapest
 
 pub live game = @tonight.game
 pub live status = @game.status()
@@ -22,6 +26,14 @@ pub live strands = @game.strands
 pub live level = @tonight.level
 pub live number = @tonight.number
 pub live layout = Layout(@strands, @level.sides, @shape, @number)
+pub live outcome: Verdict? = if @status == :playing { none } else { judge(@game) }
+
+// The strands that the ending picks out.
+pub live shown_cut: List<Int> = match (@outcome, @shown) {
+  (some(ended), :cheapest) => ended.cheapest.strands
+  (some(ended), :yours) => ended.yours.strands
+  (none, _) => []
+}
 
 fn resume() -> Night? { json.try_decode<Night>(try Storage.get(:tab, storage_key)) }
 
@@ -60,24 +72,36 @@ pub fn choose_strand(strand: Int) {
     @held = none
     @last_bitten = strand
     @remark = :bitten(strand)
+    if @status == :freed { settle() }
   } else {
     @remark = :refused(strand)
   }
 }
 
 pub fn reroll() {
-  if not tumble.running and @tonight.game.reroll() { tumble() }
+  if not settle.running and @tonight.game.reroll() { settle() }
 }
 
 pub fn end_turn() {
-  if not tumble.running and @tonight.game.end_turn() { tumble() }
+  if not settle.running and @tonight.game.end_turn() { settle() }
 }
 
-// The dice can't be thrown again until they've landed, so a double click costs only one throw.
-action tumble() {
+// After a throw or an ending, the buttons that move on wait a moment. A double click would
+// otherwise cost two turns, or skip the ending.
+pub action settle() {
   restart if running
 
   @held = none
   @remark = none
   await sleep(500ms)
 }
+
+pub fn start(take next: Night) {
+  @tonight = next
+  @last_bitten = none
+  @shown = :cheapest
+  settle()
+  Window.focus("die-0")
+}
+
+pub fn show(side: Comparison) { @shown = side }

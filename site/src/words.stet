@@ -8,6 +8,8 @@ table number_word(count: Count) -> Str {
   3 => "three"
 }
 
+pub fn count_dice(count: Int) -> Text { count.with_noun("die", "dice") }
+
 // The few letters that fit on a tag.
 pub fn tag_label(need: Need) -> Text {
   match need.pattern {

@@ -20,6 +20,8 @@ spec fn price_round(strands: [Strand], prices: [u16], region: Region) -> Int {
 // The positions of some strands that free the lion, and how many dice they come to.
 pub data Cut { strands: List<Int>, dice: Int }
 
+pub fn dice_on(strands: [Strand], cut: [Int]) -> Int { cut.sum(at => strands[at].need.count) }
+
 pub fn cheapest_cut(strands: [Strand]) -> Cut {
   claim is_free(strands, result.strands)
   claim result.dice == printed_dice(strands, result.strands)

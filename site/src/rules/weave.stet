@@ -2,7 +2,7 @@
 // some strands left out and some stakes driven in outside.
 import json { Json }
 import random { Rng }
-import ./cuts { border, cheapest_cut }
+import ./cuts { border, cheapest_cut, dice_on }
 import ./need { Count, Face, Need, Pattern }
 import ./net { End, KnotId, Region, StakeId, Strand, region_count }
 
@@ -40,8 +40,6 @@ fn is_worth_playing(level: Level, strands: [Strand]) -> Bool {
   cheapest = cheapest_cut(strands).dice
   cheapest >= level.least_dice and obvious.all(dice => dice > cheapest)
 }
-
-fn dice_on(strands: [Strand], cut: [Int]) -> Int { cut.sum(at => strands[at].need.count) }
 
 // Without that ring, a net falls into separate wedges, and no cut bears on another.
 fn gaps_in_inner_ring(level: Level, strands: [Strand]) -> Int {

@@ -21,6 +21,7 @@ pub view Board() {
           id="rope-{at}"
           rope={play.layout.rope(play.strands, at)}
           count={strand.need.count}
+          class.shown={play.shown_cut.has(at)}
           is_broken={play.game.is_broken(at)}
         />
       }

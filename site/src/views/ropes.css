@@ -4,6 +4,9 @@ path { fill: none; stroke-linecap: round; stroke-linejoin: round; }
 .twist { stroke: #2a160655; stroke-dasharray: 3 7; stroke-linecap: butt; }
 .fibers { stroke: var(--rope); stroke-width: 2; }
 
+.halo { stroke: transparent; stroke-width: 28; transition: stroke 0.3s; }
+.shown .halo { stroke: #ffc94d55; }
+
 .broken { --rope: #8d7a5c; }
 .frayed { animation: spring 0.7s ease-out; }
 

@@ -6,13 +6,15 @@ import ../rules/need { Count }
 // A strand is as thick as its count. A broken one is two frayed ends that have sprung apart.
 pub view Strand(rope: Rope, count: Count, is_broken: Bool, ...g) {
   live width = 4.0 + 2.5 * F64(count)
+  live line = "M {rope.from.svg()} L {rope.to.svg()}"
 
   <g class="strand" class.broken={is_broken} ...>
+    <path class="halo" d={@line}/>
     if is_broken {
       <FrayedEnd from={rope.from} gap={rope.tag} width={@width}/>
       <FrayedEnd from={rope.to} gap={rope.tag} width={@width}/>
     } else {
-      <Cord path="M {rope.from.svg()} L {rope.to.svg()}" width={@width}/>
+      <Cord path={@line} width={@width}/>
     }
   </g>
 }

@@ -43,4 +43,15 @@
 .broken .need { display: none; }
 .broken .filled { --die: #0d1426; --pip: #aab4d4; }
 
+.tag.over:not(.shown, .broken) { scale: 0.85; background: #8e94a3; }
+
+.tag.shown {
+  scale: 1;
+  background: var(--gold);
+  box-shadow: 0 0 0 calc(3 * var(--unit)) #fff, 0 0 calc(30 * var(--unit)) var(--gold);
+}
+
+.shown .need { display: block; }
+.shown .filled { --die: #a8321e; --pip: #fff; }
+
 @keyframes land { from { scale: 2.2; opacity: 0; } }

@@ -19,6 +19,8 @@ pub view Tag(at: Int) {
     class.broken={play.game.is_broken(at)}
     class.fits={@fits}
     class.unfit={play.held is not none and not @fits}
+    class.shown={play.shown_cut.has(at)}
+    class.over={play.status != :playing}
     style.left="{100.0 * @place.x / @shape.width}%"
     style.top="{100.0 * @place.y / @shape.height}%"
     style.width="{100.0 * @size.x / @shape.width}%"

@@ -1,0 +1,31 @@
+import ./need { Face }
+import ./samples { sample_game }
+
+// Plays one bite a turn, with the face that each bite asks for.
+fn after_bites(bites: [(Face, Int)]) -> Game {
+  var game = sample_game(bites.flat_map(((face, _)) => [face, face, face]))
+  for (_, strand) in bites {
+    expect game.bite(0, strand)
+    _ = game.end_turn()
+  }
+
+  game
+}
+
+test "a strand that broke for nothing isn't part of your cut" {
+  verdict = judge(after_bites([(2, 3), (2, 3), (6, 2), (1, 4), (5, 6), (4, 6)]))
+  expect verdict.yours == Cut { strands: [2, 4, 6], dice: 4 } and verdict.stars() == 3
+}
+
+test "a dearer cut earns fewer stars" {
+  beside_lion = judge(after_bites([(1, 0), (2, 0), (3, 0), (1, 1), (1, 1), (1, 1)]))
+  expect beside_lion.yours == Cut { strands: [0, 1], dice: 6 } and beside_lion.stars() == 2
+  winding = judge(after_bites([(1, 0), (2, 0), (3, 0), (2, 3), (2, 3), (1, 4), (5, 6), (4, 6)]))
+  expect winding.yours == Cut { strands: [0, 3, 4, 6], dice: 8 } and winding.stars() == 1
+}
+
+test "bites change which cut is nearest, but not which is cheapest" {
+  verdict = judge(after_bites([(1, 0), (2, 0), (3, 0), (1, 1), (1, 1)]))
+  expect verdict.yours == Cut { strands: [0, 1], dice: 6 } and verdict.dice_short == 1
+  expect verdict.cheapest == Cut { strands: [2, 4, 6], dice: 4 } and verdict.stars() == 0
+}
