@@ -37,8 +37,9 @@ body { background: var(--night); }
   overflow: clip;
 }
 
-.masthead { grid-area: masthead; }
+.masthead { grid-area: masthead; z-index: 1; }
+h2 { font-family: var(--font-heading); }
 h1 { margin: 0; font-size: 2rem; color: var(--gold); }
 
-.panel { grid-area: panel; display: grid; gap: 0.9rem; align-content: start; }
+.panel { grid-area: panel; z-index: 1; display: grid; gap: 0.9rem; align-content: start; }
 .stage { grid-area: stage; container-type: size; display: grid; place-items: center; }

@@ -9,5 +9,5 @@
 .wide-board { --across: 1160; --down: 900; }
 .tall-board { --across: 800; --down: 1080; }
 
-svg { display: block; width: 100%; height: auto; overflow: visible; }
-.overlay { position: absolute; inset: 0; pointer-events: none; }
+svg { display: block; width: 100%; height: auto; overflow: visible; pointer-events: none; }
+.overlay { position: absolute; inset: 0; }

@@ -1,4 +1,4 @@
-.horizon { grid-area: horizon; position: relative; overflow: hidden; border-radius: 18px; }
+.horizon { grid-area: horizon; position: relative; z-index: 1; overflow: hidden; border-radius: 18px; }
 svg { display: block; width: 100%; }
 
 p {

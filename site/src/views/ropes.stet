@@ -27,7 +27,7 @@ pub view Cord(path: Str, width: F64) {
 
 view FrayedEnd(from: Point, gap: Point, width: F64) {
   live line = gap - from
-  live length = @line.length() * 0.5
+  live length = min(@line.length() * 0.45, 50.0)
 
   <g transform="translate({from.svg()}) rotate({@line.degrees()})">
     <g class="frayed">

@@ -17,7 +17,13 @@
   transition: scale 0.2s, background-color 0.2s, box-shadow 0.2s;
 }
 
-.need { font: 700 calc(22 * var(--unit)) / 1 var(--font-sans); white-space: nowrap; }
+.need {
+  font: 700 calc(22 * var(--unit)) / 1 var(--font-sans);
+  letter-spacing: -0.02em;
+  word-spacing: -0.08em;
+  white-space: nowrap;
+}
+
 .slots { display: flex; gap: calc(4 * var(--unit)); }
 
 .slot {
