@@ -2,6 +2,7 @@ import ./play
 import ./views/board { Board }
 import ./views/ending { Ending }
 import ./views/horizon { Horizon }
+import ./views/planner { Planner }
 import ./views/tray { Tray }
 
 view Page() {
@@ -12,7 +13,12 @@ view Page() {
     <Horizon turns_done={play.game.turns_done} is_freed={play.status == :freed}/>
     <div class="stage"><Board key={(play.level, play.number)}/></div>
     <div class="panel">
-      if play.outcome is some(verdict) { <Ending verdict={verdict}/> } else { <Tray/> }
+      if play.outcome is some(verdict) {
+        <Ending verdict={verdict}/>
+      } else {
+        <Tray/>
+        <Planner/>
+      }
     </div>
   </main>
 }

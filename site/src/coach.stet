@@ -1,6 +1,7 @@
 // The line that says what has just happened, and what to do next.
 import ./rules/game { Game, turn_count }
 import ./rules/need { Face }
+import ./rules/outlook { slack_strands }
 import ./words { progress }
 
 // The last thing that was done to a strand.
@@ -8,6 +9,8 @@ pub type Remark = inspected(Int) | bitten(Int) | refused(Int)
 
 pub fn advice(game: Game, held: Face?, remark: Remark?) -> Text {
   match remark {
+    some(:inspected(strand)) if slack_strands(game).has(strand) =>
+      "That strand is slack, so cutting it won't help."
     some(:inspected(strand)) => about(game, strand)
     some(:refused(strand)) => "That die won't fit. {about(game, strand)}"
     some(:bitten(strand)) if game.is_broken(strand) => "Snap! {next_step(game, held)}"

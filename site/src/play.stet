@@ -3,6 +3,7 @@ import json
 import ./board/layout { Layout, Shape }
 import ./coach { Remark }
 import ./night { Night, any_number, deal }
+import ./rules/outlook { Plan, slack_strands, weigh_plan }
 import ./rules/verdict { Verdict, judge }
 
 const storage_key = "night"
@@ -26,6 +27,9 @@ pub live strands = @game.strands
 pub live level = @tonight.level
 pub live number = @tonight.number
 pub live layout = Layout(@strands, @level.sides, @shape, @number)
+pub live slack = slack_strands(@game)
+pub live chalked = @tonight.chalk.filter(at => @status == :playing and not @game.broken().has(at))
+pub live plan: Plan? = if @chalked.is_empty() { none } else { weigh_plan(@game, @chalked) }
 pub live outcome: Verdict? = if @status == :playing { none } else { judge(@game) }
 
 // The strands that the ending picks out.
@@ -63,7 +67,9 @@ pub fn choose_die(place: Int) {
 }
 
 pub fn choose_strand(strand: Int) {
+  if @status != :playing { return }
   place = @held else {
+    @tonight.toggle_chalk(strand)
     @remark = :inspected(strand)
     return
   }
@@ -77,6 +83,8 @@ pub fn choose_strand(strand: Int) {
     @remark = :refused(strand)
   }
 }
+
+pub fn clear_chalk() { @tonight.chalk = [] }
 
 pub fn reroll() {
   if not settle.running and @tonight.game.reroll() { settle() }

@@ -1,9 +1,63 @@
 // How things stand in a game that's under way.
 import ./cuts { Cut, cheapest_at_prices }
-import ./game { Game }
+import ./freedom { find_hold }
+import ./game { Game, bites_per_turn, turn_count }
+import ./net { End, Region, Strand, is_inside, with_knot }
 
 // The cut that's missing the fewest dice, given the bites so far.
 pub fn nearest_cut(game: Game) -> Cut {
   missing = List.filled_by(game.strands.size, at => u16(game.dice_missing(at)))
   cheapest_at_prices(game.strands, missing)
+}
+
+pub fn bites_to_come(game: Game) -> Int {
+  if game.status() != :playing { return 0 }
+  game.bites_left + (turn_count - 1 - game.turns_done) * bites_per_turn
+}
+
+// `leak` has the strands of a path that would still hold the lion, and is empty if there's none.
+pub data Plan { dice_missing: Int, leak: List<Int> }
+
+// What would come of biting through all the chalked strands.
+pub fn weigh_plan(game: Game, chalked: [Int]) -> Plan {
+  cut = game.broken() + chalked
+  leak: List<Int> = match find_hold(game.strands, cut) {
+    :tethered(path) =>
+      positions(game).filter(at => not cut.has(at) and is_on_path(game.strands[at], path))
+    :loose(_) => []
+  }
+
+  Plan {
+    dice_missing: positions(game).filter(at => cut.has(at)).sum(at => game.dice_missing(at)),
+    leak,
+  }
+}
+
+fn is_on_path(strand: Strand, path: [End]) -> Bool {
+  any step in 1..path.size { strand.joins(path[step - 1], path[step]) }
+}
+
+fn positions(game: Game) -> List<Int> { List.filled_by(game.strands.size, at => Int(at)) }
+
+// The unbroken strands that lie on no path from the lion to a stake, and so aren't worth a bite.
+pub fn slack_strands(game: Game) -> List<Int> {
+  var taut = Set<Int>()
+  _ = pull(game, :lion, 0, edit taut)
+  positions(game).filter(at => not game.is_broken(at) and not taut.has(at))
+}
+
+// Follows every path from `here` that avoids the knots already passed, and notes the strands of
+// those that reach a stake. Returns whether any does.
+fn pull(game: Game, here: End, passed: Region, edit taut: Set<Int>) -> Bool {
+  var is_held = false
+  for at, strand in game.strands {
+    if (strand.from != here and strand.to != here) or game.is_broken(at) { continue }
+    next = if strand.from == here { strand.to } else { strand.from }
+    if is_inside(next, passed) { continue }
+    if next is :knot(knot) and not pull(game, next, with_knot(passed, knot), edit taut) { continue }
+    taut.add(at)
+    is_held = true
+  }
+
+  is_held
 }

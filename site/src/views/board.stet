@@ -22,6 +22,9 @@ pub view Board() {
           rope={play.layout.rope(play.strands, at)}
           count={strand.need.count}
           class.shown={play.shown_cut.has(at)}
+          class.chalked={play.chalked.has(at)}
+          class.leak={play.plan is some(plan) and plan.leak.has(at)}
+          class.slack={play.slack.has(at)}
           is_broken={play.game.is_broken(at)}
         />
       }

@@ -6,7 +6,11 @@ path { fill: none; stroke-linecap: round; stroke-linejoin: round; }
 
 .halo { stroke: transparent; stroke-width: 28; transition: stroke 0.3s; }
 .shown .halo { stroke: #ffc94d55; }
+.chalked { --rope: var(--chalk); }
+.leak { --rope: #ff7a66; }
+.leak .halo { stroke: #ff4a3044; }
 
+.slack { --rope: #6f6a60; }
 .broken { --rope: #8d7a5c; }
 .frayed { animation: spring 0.7s ease-out; }
 

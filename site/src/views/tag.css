@@ -45,6 +45,17 @@
   box-shadow: 0 0 0 calc(3 * var(--unit)) #fff, 0 0 calc(26 * var(--unit)) var(--glow);
 }
 
+.tag.chalked::after {
+  content: "";
+  position: absolute;
+  inset: calc(-9 * var(--unit));
+  border: calc(4 * var(--unit)) dashed var(--chalk);
+  border-radius: calc(18 * var(--unit));
+  pointer-events: none;
+}
+
+.tag.slack:not(.over) { scale: 0.8; filter: brightness(0.6); }
+
 .tag.broken { scale: 0.72; background: transparent; box-shadow: none; }
 .broken .need { display: none; }
 .broken .filled { --die: #0d1426; --pip: #aab4d4; }

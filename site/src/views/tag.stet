@@ -21,11 +21,14 @@ pub view Tag(at: Int) {
     class.unfit={play.held is not none and not @fits}
     class.shown={play.shown_cut.has(at)}
     class.over={play.status != :playing}
+    class.chalked={play.chalked.has(at)}
+    class.slack={play.slack.has(at)}
     style.left="{100.0 * @place.x / @shape.width}%"
     style.top="{100.0 * @place.y / @shape.height}%"
     style.width="{100.0 * @size.x / @shape.width}%"
     style.height="{100.0 * @size.y / @shape.height}%"
     aria-label="{@name}. {words.progress(@strand.need, @dice)}"
+    aria-pressed={play.chalked.has(at)}
     on.click={play.choose_strand(at)}
   >
     <span class="need">{words.tag_label(@strand.need)}</span>

@@ -1,0 +1,39 @@
+import test_tabs { BrowserTab, css }
+import ../helpers { advice, bite, dice_on, end_turn, open_sample, tag }
+
+with test_tabs
+
+fn plan_text(tab: BrowserTab) -> Text { tab.texts(css(".planner p")).join("") }
+
+test "chalk shows the path that a plan leaves, until it leaves none" {
+  tab = open_sample([3, 3, 3])
+  tab.click(tag(5))
+  expect advice(tab) == "Needs three of a kind." and dice_on(tab, 5) == []
+  expect plan_text(tab) == "The red path would still hold him. Your plan lacks 3 dice so far."
+  expect tab.count(css(".leak")) == 2 and tab.count(css("#rope-1.leak, #rope-6.leak")) == 2
+  tab.click(tag(6))
+  bite(tab, 0, 5)
+  tab.reload()
+  expect plan_text(tab) == "This cut would free him. It lacks 4 dice, and you have 19 bites left."
+  expect tab.count(css(".leak")) == 0
+  for _ in 0..9 { end_turn(tab) }
+  expect plan_text(tab)
+    == "This cut would free him. It lacks 4 dice, but you have only 2 bites left."
+}
+
+test "chalk comes off one strand, or all of them" {
+  tab = open_sample([])
+  for strand in [0, 1, 5, 1] { tab.click(tag(strand)) }
+  expect tab.texts(css(".chalked .need")) == ["run", "triple"]
+  tab.click("Clear")
+  expect tab.count(css(".chalked, .leak")) == 0
+}
+
+test "a strand that no longer holds the lion fades, and says so" {
+  tab = open_sample([6, 1])
+  bite(tab, 0, 2)
+  bite(tab, 1, 4)
+  expect tab.texts(css(".slack .need")) == ["triple"]
+  tab.click(tag(5))
+  expect advice(tab) == "That strand is slack, so cutting it won't help."
+}
