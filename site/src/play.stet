@@ -15,6 +15,10 @@ var shape = shape_for_window()
 
 // The place in the hand of the die that has been picked up.
 pub var held: Int? = none
+
+// The strand that it's being dragged over.
+pub var aimed: Int? = none
+
 pub var last_bitten: Int? = none
 pub var remark: Remark? = none
 pub var shown = Comparison.cheapest
@@ -59,13 +63,21 @@ task follow_window {
   }
 }
 
-// Choosing the die that's already held puts it down.
-pub fn choose_die(place: Int) {
+pub fn pick_up(place: Int) {
   if not @can_bite or @game.die(place) is none { return }
-  @held = if @held == place { none } else { place }
+  put_down()
+  @held = place
+}
+
+pub fn put_down() {
+  @held = none
+  @aimed = none
   @remark = none
 }
 
+pub fn aim(strand: Int?) { @aimed = strand }
+
+// With a die in hand this is a bite, and without one it chalks the strand.
 pub fn choose_strand(strand: Int) {
   if @status != :playing { return }
   place = @held else {
@@ -75,7 +87,7 @@ pub fn choose_strand(strand: Int) {
   }
 
   if @tonight.game.bite(place, strand) {
-    @held = none
+    put_down()
     @last_bitten = strand
     @remark = :bitten(strand)
     if @status == :freed { settle() }
@@ -99,8 +111,7 @@ pub fn end_turn() {
 pub action settle() {
   restart if running
 
-  @held = none
-  @remark = none
+  put_down()
   await sleep(500ms)
 }
 

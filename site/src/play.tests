@@ -38,6 +38,7 @@ test "a placed die can't be picked up again, or placed twice by a double click" 
   tab = open_sample([3, 3, 3])
   tab.click(die(0))
   tab.double_click(tag(5))
+  expect tab.count(css(".chalked")) == 0
   tab.click(tag(1))
   expect dice_on(tab, 5) == [3] and dice_on(tab, 1) == [] and hand(tab) == [0, 3, 3]
 }

@@ -38,6 +38,7 @@
 .filled { --die: #a8321e; --pip: #fff; animation: land 0.3s ease-out; }
 
 .tag:hover, .tag:focus-visible { scale: 1.08; }
+.tag.aimed { scale: 1.25; }
 .unfit { background: #a9a697; }
 
 .fits {

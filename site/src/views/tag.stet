@@ -13,6 +13,11 @@ pub view Tag(at: Int) {
   live fits = play.held_face is some(face) and play.game.fits(face, at)
   live name = "From {words.end_name(@strand.from)} to {words.end_name(@strand.to)}"
 
+  // The second half of a double click mustn't chalk the strand that the first half bit.
+  fn click(event: PointerEvent) {
+    if event.click_count < 2 or play.remark != :bitten(at) { play.choose_strand(at) }
+  }
+
   <button
     id="strand-{at}"
     class="plain tag"
@@ -21,6 +26,7 @@ pub view Tag(at: Int) {
     class.unfit={play.held is not none and not @fits}
     class.shown={play.shown_cut.has(at)}
     class.over={play.status != :playing}
+    class.aimed={@fits and play.aimed == at}
     class.chalked={play.chalked.has(at)}
     class.slack={play.slack.has(at)}
     style.left="{100.0 * @place.x / @shape.width}%"
@@ -29,7 +35,7 @@ pub view Tag(at: Int) {
     style.height="{100.0 * @size.y / @shape.height}%"
     aria-label="{@name}. {words.progress(@strand.need, @dice)}"
     aria-pressed={play.chalked.has(at)}
-    on.click={play.choose_strand(at)}
+    on.click={click(event)}
   >
     <span class="need">{words.tag_label(@strand.need)}</span>
     <span class="slots">

@@ -3,8 +3,7 @@ import icons { Icon }
 import ../coach
 import ../play
 import ../rules/game { turn_count }
-import ../rules/need { Face }
-import ./die { Die }
+import ./hand { Hand }
 
 pub view Tray() {
   live is_last_turn = play.game.turns_done == turn_count - 1
@@ -18,15 +17,7 @@ pub view Tray() {
 
   <section class="tray" aria-label="Your dice">
     <p class="bites">"{play.game.bites_left.with_noun("bite", "bites")} left this turn"</p>
-    <div class="hand" key={play.game.throws()}>
-      for place, die in play.game.hand key place {
-        if die is some(face) {
-          <HandDie place={place} face={face}/>
-        } else {
-          <span class="gap"></span>
-        }
-      }
-    </div>
+    <Hand key={play.game.throws()}/>
     <p class="advice" role="status">{coach.advice(play.game, play.held_face, play.remark)}</p>
     <div class="throws">
       <button
@@ -43,17 +34,4 @@ pub view Tray() {
       </button>
     </div>
   </section>
-}
-
-view HandDie(place: Int, face: Face) {
-  <button
-    id="die-{place}"
-    class="plain rolled"
-    aria-label="Die showing {face}"
-    aria-pressed={play.held == place}
-    disabled={not play.can_bite}
-    on.click={play.choose_die(place)}
-  >
-    <Die face={face}/>
-  </button>
 }
