@@ -19,6 +19,7 @@ button:not(.plain, .primary, .ghost) { background: #313c6b; color: #fff; }
 button:not(.plain, .primary, .ghost):enabled:hover { background: #3d4a82; }
 
 body { background: var(--night); }
+dialog { background: var(--panel); }
 
 .table {
   display: grid;

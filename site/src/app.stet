@@ -1,14 +1,17 @@
+import ./keys
 import ./play
 import ./views/board { Board }
 import ./views/ending { Ending }
 import ./views/horizon { Horizon }
 import ./views/planner { Planner }
+import ./views/toolbar { Toolbar }
 import ./views/tray { Tray }
 
 view Page() {
-  <main class="dark table">
+  <main class="dark table" on.keydown={keys.press(event)}>
     <header class="masthead">
       <h1>"Gnaw the Lion Free"</h1>
+      <Toolbar/>
     </header>
     <Horizon turns_done={play.game.turns_done} is_freed={play.status == :freed}/>
     <div class="stage"><Board key={(play.level, play.number)}/></div>

@@ -11,6 +11,7 @@ pub view Tag(at: Int) {
   live size = tag_size(@strand.need.count)
   live shape = play.layout.shape
   live fits = play.held_face is some(face) and play.game.fits(face, at)
+  live is_unfit = play.held is not none and not @fits
   live name = "From {words.end_name(@strand.from)} to {words.end_name(@strand.to)}"
 
   // The second half of a double click mustn't chalk the strand that the first half bit.
@@ -23,7 +24,7 @@ pub view Tag(at: Int) {
     class="plain tag"
     class.broken={play.game.is_broken(at)}
     class.fits={@fits}
-    class.unfit={play.held is not none and not @fits}
+    class.unfit={@is_unfit}
     class.shown={play.shown_cut.has(at)}
     class.over={play.status != :playing}
     class.aimed={@fits and play.aimed == at}
@@ -33,6 +34,7 @@ pub view Tag(at: Int) {
     style.top="{100.0 * @place.y / @shape.height}%"
     style.width="{100.0 * @size.x / @shape.width}%"
     style.height="{100.0 * @size.y / @shape.height}%"
+    tabindex={if @is_unfit { -1 } else { 0 }}
     aria-label="{@name}. {words.progress(@strand.need, @dice)}"
     aria-pressed={play.chalked.has(at)}
     on.click={click(event)}
