@@ -3,6 +3,7 @@ import json
 import ./board/layout { Layout, Shape }
 import ./coach { Remark }
 import ./night { Night, any_number, deal }
+import ./record
 import ./rules/outlook { Plan, slack_strands, weigh_plan }
 import ./rules/verdict { Verdict, judge }
 
@@ -90,7 +91,7 @@ pub fn choose_strand(strand: Int) {
     put_down()
     @last_bitten = strand
     @remark = :bitten(strand)
-    if @status == :freed { settle() }
+    notice_ending()
   } else {
     @remark = :refused(strand)
   }
@@ -103,7 +104,16 @@ pub fn reroll() {
 }
 
 pub fn end_turn() {
-  if not settle.running and @tonight.game.end_turn() { settle() }
+  if settle.running or not @tonight.game.end_turn() { return }
+  settle()
+  notice_ending()
+}
+
+// This is called only after a move that was accepted, so it sees each ending once.
+fn notice_ending() {
+  ended = @outcome else return
+  record.add_game(@level, ended.stars())
+  settle()
 }
 
 // After a throw or an ending, the buttons that move on wait a moment. A double click would

@@ -1,0 +1,41 @@
+// The choice of a new net.
+import widgets/dialog { Dialog }
+import ../night { any_number, deal }
+import ../play
+import ../record
+import ../rules/weave { Level }
+
+table blurb(level: Level) -> Str {
+  :snare => "with bites to spare"
+  :net   => "and you'll need a plan"
+  :great => "and hardly a bite to waste"
+}
+
+pub view NetPicker(on.close) {
+  fn choose(level: Level) {
+    play.start(deal(level, any_number()))
+    on.close()
+  }
+
+  <Dialog aria-labelledby="choose" on.close={on.close()}>
+    <div class="picker">
+      <h2 id="choose">"Choose a fresh net"</h2>
+      if play.status == :playing and play.game.dice_placed() > 0 {
+        <p>"This gives up the game that you're playing."</p>
+      }
+      for level in Level.all {
+        <button
+          id="level-{level.name}"
+          class="plain level"
+          autofocus={level == play.level}
+          on.click={choose(level)}
+        >
+          <strong>{level.title}</strong>
+          <span>"{level.stakes} stakes, {blurb(level)}"</span>
+          <small>{record.summary(level)}</small>
+        </button>
+      }
+      <button on.click={on.close()}>"Back to the net"</button>
+    </div>
+  </Dialog>
+}

@@ -1,0 +1,39 @@
+import test_tabs { css }
+import ../helpers { bite, dice_on, die, end_turn, open_sample, tag }
+
+with test_tabs
+
+test "a new net has the size that was chosen, and nothing left of the old game" {
+  tab = open_sample([5, 2, 6])
+  bite(tab, 0, 6)
+  tab.click(tag(0))
+  tab.click(die(1))
+  tab.click("New net")
+  tab.click(css("#level-great"))
+  expect tab.count(css(".stake")) == 5 and tab.count(css(".filled, .chalked, .fits")) == 0
+}
+
+test "the picker warns of a game under way, and backing out keeps it" {
+  tab = open_sample([5, 2, 6])
+  bite(tab, 0, 6)
+  tab.click("New net")
+  expect tab.is_visible("This gives up the game that you're playing.")
+  tab.click("Back to the net")
+  expect dice_on(tab, 6) == [5]
+}
+
+test "games that are played side by side in two tabs each count once" {
+  (winner, loser) = (open_sample([6, 1, 1, 5, 4]), open_sample([]))
+  bite(winner, 0, 2)
+  bite(winner, 1, 4)
+  end_turn(winner)
+  bite(winner, 0, 6)
+  for _ in 0..9 { end_turn(loser) }
+  loser.click("End last turn")
+  bite(winner, 1, 6)
+  winner.reload()
+  winner.press("n")
+  winner.click("New net")
+  expect winner.texts(css(".level small"))
+    == ["Freed 1 of 2, 1 with three stars", "No games finished yet", "No games finished yet"]
+}
