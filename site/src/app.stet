@@ -1,3 +1,4 @@
+import widgets/toasts
 import ./keys
 import ./play
 import ./views/board { Board }
@@ -23,5 +24,6 @@ view Page() {
         <Planner/>
       }
     </div>
+    <toasts.ToastList/>
   </main>
 }

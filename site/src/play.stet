@@ -1,7 +1,10 @@
 // The game that's on the table.
 import json
+import router
+import widgets/toasts
 import ./board/layout { Layout, Shape }
 import ./coach { Remark }
+import ./link
 import ./night { Night, any_number, deal }
 import ./record
 import ./rules/outlook { Plan, slack_strands, weigh_plan }
@@ -11,7 +14,7 @@ const storage_key = "night"
 
 pub type Comparison = cheapest | yours
 
-pub var tonight = resume() else deal(:net, any_number())
+pub var tonight = first_night()
 var shape = shape_for_window()
 
 // The place in the hand of the die that has been picked up.
@@ -42,6 +45,21 @@ pub live shown_cut: List<Int> = match (@outcome, @shown) {
   (some(ended), :cheapest) => ended.cheapest.strands
   (some(ended), :yours) => ended.yours.strands
   (none, _) => []
+}
+
+fn first_night() -> Night {
+  if link.parse(router.query("net") else "") is some(named) { return deal(named.0, named.1) }
+  resume() else deal(:net, any_number())
+}
+
+// A link is used up once it's been followed, so that a reload carries on with the game.
+task forget_link {
+  name = router.query("net") else return
+  if link.parse(name) is none {
+    toasts.show("That link doesn't name a net, so here's another.")
+  }
+
+  router.replace("/")
 }
 
 fn resume() -> Night? { json.try_decode<Night>(try Storage.get(:tab, storage_key)) }

@@ -1,6 +1,21 @@
+import browser
 import icons { Icon }
+import widgets/toasts
+import ../link
+import ../play
 import ./help { Help }
 import ./net_picker { NetPicker }
+
+action share() {
+  skip if running
+
+  address = "{window.origin}{window.location.pathname}?net={link.write(play.level, play.number)}"
+  if await Clipboard.write(address) {
+    toasts.show("Copied a link to this net. Your friend rolls their own dice.", kind: :success)
+  } else {
+    toasts.show("This net is at {address}", duration: 0s)
+  }
+}
 
 pub view Toolbar() {
   var shows_help = false
@@ -14,6 +29,10 @@ pub view Toolbar() {
     <button class="ghost" on.click={@shows_picker = true}>
       <Icon name={icons.sparkles}/>
       <span>"New net"</span>
+    </button>
+    <button class="ghost" on.click={share()}>
+      <Icon name={icons.link}/>
+      <span>"Share"</span>
     </button>
   </div>
   if @shows_picker { <NetPicker on.close={@shows_picker = false}/> }
