@@ -63,3 +63,11 @@ test "a whole game on a fresh net comes to an ending" {
   autoplay(tab, 33)
   expect tab.is_visible(css(".ending")) and tab.count(css(".tag.shown")) >= 5
 }
+
+test "sound stays off once it's turned off" {
+  tab = open_sample([])
+  expect tab.attribute("Sound", "aria-pressed") == "true"
+  tab.click("Sound")
+  tab.reload()
+  expect tab.attribute("Sound", "aria-pressed") == "false"
+}

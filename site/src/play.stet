@@ -9,6 +9,7 @@ import ./night { Night, any_number, deal }
 import ./record
 import ./rules/outlook { Plan, slack_strands, weigh_plan }
 import ./rules/verdict { Verdict, judge }
+import ./sound
 
 const storage_key = "night"
 
@@ -109,8 +110,10 @@ pub fn choose_strand(strand: Int) {
     put_down()
     @last_bitten = strand
     @remark = :bitten(strand)
+    sound.make(if @game.is_broken(strand) { :snap } else { :nibble })
     notice_ending()
   } else {
+    sound.make(:refusal)
     @remark = :refused(strand)
   }
 }
@@ -118,11 +121,14 @@ pub fn choose_strand(strand: Int) {
 pub fn clear_chalk() { @tonight.chalk = [] }
 
 pub fn reroll() {
-  if not settle.running and @tonight.game.reroll() { settle() }
+  if settle.running or not @tonight.game.reroll() { return }
+  sound.make(:rattle)
+  settle()
 }
 
 pub fn end_turn() {
   if settle.running or not @tonight.game.end_turn() { return }
+  if @status == :playing { sound.make(:rattle) }
   settle()
   notice_ending()
 }
@@ -131,6 +137,7 @@ pub fn end_turn() {
 fn notice_ending() {
   ended = @outcome else return
   record.add_game(@level, ended.stars())
+  sound.make(if @status == :freed { :fanfare } else { :lament })
   settle()
 }
 

@@ -3,6 +3,7 @@ import icons { Icon }
 import widgets/toasts
 import ../link
 import ../play
+import ../sound
 import ./help { Help }
 import ./net_picker { NetPicker }
 
@@ -33,6 +34,10 @@ pub view Toolbar() {
     <button class="ghost" on.click={share()}>
       <Icon name={icons.link}/>
       <span>"Share"</span>
+    </button>
+    <button class="ghost" aria-pressed={sound.is_on} on.click={sound.toggle()}>
+      <Icon name={if sound.is_on { icons.volume_2 } else { icons.volume_x }}/>
+      <span>"Sound"</span>
     </button>
   </div>
   if @shows_picker { <NetPicker on.close={@shows_picker = false}/> }
