@@ -11,6 +11,7 @@
   --rope: #d2a96a;
   --panel: #1c2546;
   --haze: #aab4d4;
+  --chalk: #7fd4ff;
   --glow: #c4ffd4;
   --gold: #ffc94d;
 }
@@ -44,3 +45,31 @@ h1 { margin: 0; font-size: 2rem; color: var(--gold); }
 
 .panel { grid-area: panel; z-index: 1; display: grid; gap: 0.9rem; align-content: start; }
 .stage { grid-area: stage; container-type: size; display: grid; place-items: center; }
+
+/* Upright, the net goes between the hunters and the dice. play.stet turns it at the same point. */
+@media (orientation: portrait) {
+  .table {
+    grid-template:
+      "masthead" auto
+      "horizon" auto
+      "stage" minmax(clamp(26rem, 100svh - 17rem, 128vw), 1fr)
+      "panel" auto
+      / minmax(0, 1fr);
+    gap: 0.4rem;
+    padding: 0.3rem 0.5rem 0.5rem;
+  }
+
+  .masthead { display: flex; align-items: center; justify-content: space-between; }
+  h1 { font-size: clamp(1rem, 5.4vw, 2rem); white-space: nowrap; }
+  .panel { gap: 0.4rem; }
+}
+
+@media (orientation: landscape) and (max-height: 32rem) {
+  .table { grid-template-columns: minmax(0, 1fr) 20rem; gap: 0.4rem; min-height: max(100dvh, 22rem); padding: 0.4rem; }
+  h1 { font-size: 1.25rem; }
+  .panel { gap: 0.4rem; }
+}
+
+@media (prefers-reduced-motion: reduce) {
+  * { animation: none !important; transition: none !important; }
+}

@@ -71,3 +71,20 @@ test "sound stays off once it's turned off" {
   tab.reload()
   expect tab.attribute("Sound", "aria-pressed") == "false"
 }
+
+test "on a phone, the largest net and the dice are on the screen together" {
+  tab = open_tab("/?net=great-3")
+  tab.resize(390, 740)
+  wait(1s)
+  expect not tab.overflows_horizontally(css("html"))
+  boxes = tab.bounding_boxes(css(".tag, .rolled, .throws button, .toolbar button"))
+  for at, box in boxes {
+    expect box.x >= 0.0 and box.x + box.width <= 390.0 and box.y + box.height <= 740.0
+    expect box.height >= 28.0 and not boxes[..at].any(other => other.overlaps(box))
+  }
+}
+
+test "clicking about at random breaks nothing" {
+  set_time_limit(2m)
+  open_sample([]).run_random_steps(150)
+}

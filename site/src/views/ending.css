@@ -40,3 +40,11 @@ i { box-sizing: border-box; width: 12px; height: 12px; border: 1.5px solid; bord
 .again button { min-height: 2.75rem; }
 
 @keyframes arrive { from { opacity: 0; translate: 0 1rem; } }
+
+@media (orientation: portrait), (max-height: 32rem) {
+  .ending { gap: 0.4rem; padding: 0.6rem; }
+  h2 { font-size: 1.3rem; }
+  .summary { font-size: 0.85rem; line-height: 1.25; }
+  .stars :global(svg) { width: 1.3rem; height: 1.3rem; }
+  .cut { gap: 0.2rem; padding: 0.3rem 0.6rem 0.45rem; font-size: 0.85rem; }
+}

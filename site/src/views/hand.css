@@ -35,3 +35,7 @@
   from { transform: translate(-1.5rem, -2.5rem) rotate(-260deg) scale(0.4); opacity: 0; }
   70% { transform: rotate(12deg) scale(1.05); opacity: 1; }
 }
+
+@media (orientation: portrait), (max-height: 32rem) {
+  .hand { gap: 0.5rem; --side: min(3.1rem, 13vw); }
+}

@@ -26,3 +26,11 @@ span { font-size: 0.95rem; font-style: italic; }
 .flicker { animation: flicker 0.3s infinite alternate; }
 
 @keyframes flicker { to { opacity: 0.55; } }
+
+@media (orientation: portrait), (max-height: 32rem) {
+  .horizon { border-radius: 12px; background: var(--panel); }
+  svg { width: auto; height: 2.6rem; margin-left: auto; mask: linear-gradient(90deg, #0000, #000 18%); }
+  p { inset: 0 auto 0 0.7rem; flex-direction: column; justify-content: center; line-height: 1.15; }
+  strong { font-size: 1.1rem; }
+  span { font-size: 0.85rem; }
+}

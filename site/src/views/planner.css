@@ -13,3 +13,7 @@
 p { margin: 0; color: var(--haze); line-height: 1.35; }
 .sound { color: var(--chalk); }
 .leaky { color: #ff9585; }
+
+@media (orientation: portrait), (max-height: 32rem) {
+  .planner { min-height: 2.9rem; padding: 0.2rem 0.6rem; border-radius: 12px; font-size: 0.78rem; }
+}

@@ -1,3 +1,9 @@
 .toolbar { display: flex; margin-inline: -0.5rem; }
 button { padding-inline: 0.55rem; color: var(--haze); }
 button:not(:hover) { background: none; }
+
+/* On a phone only the icons show, and the words are left for screen readers. */
+@media (max-width: 40rem) {
+  .toolbar { margin: 0; }
+  .toolbar span { position: absolute; width: 1px; height: 1px; overflow: hidden; clip-path: inset(50%); }
+}

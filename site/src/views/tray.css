@@ -19,3 +19,11 @@ p { margin: 0; text-align: center; }
 .advice { min-height: 4.2em; display: grid; place-items: center; font-size: 1rem; line-height: 1.4; }
 .throws { display: grid; grid-template-columns: 1fr 1fr; gap: 0.6rem; }
 .throws button { min-height: 2.75rem; white-space: nowrap; }
+
+@media (orientation: portrait), (max-height: 32rem) {
+  .tray { grid-template: "bites throws" "hand throws" "advice advice" / 1fr auto; gap: 0.3rem 0.6rem; padding: 0.5rem 0.5rem 0.25rem; }
+  .bites { grid-area: bites; font-size: 0.7rem; }
+  .throws { grid-area: throws; grid-template-columns: 1fr; gap: 0.35rem; }
+  .throws button { min-height: 2.4rem; padding-block: 0; }
+  .advice { grid-area: advice; min-height: 2.5em; font-size: 0.85rem; line-height: 1.25; }
+}
