@@ -65,7 +65,7 @@ test "a whole game on a fresh net comes to an ending" {
 }
 
 test "sound stays off once it's turned off" {
-  tab = open_sample([])
+  tab = open_tab("/")
   expect tab.attribute("Sound", "aria-pressed") == "true"
   tab.click("Sound")
   tab.reload()

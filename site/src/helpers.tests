@@ -13,6 +13,8 @@ pub fn open_sample(rolls: [Face]) -> BrowserTab {
     game: sample_game(rolls),
   }))
 
+  // Sound needs a real browser, which is much slower than the simulated one.
+  tab.store(:local, "sound", "false")
   tab.visit("/")
   tab
 }

@@ -1,5 +1,5 @@
 // How the page names things.
-import ./rules/need { Count, Face, Need, faces }
+import ./rules/need { Count, Face, Need }
 import ./rules/net { End }
 
 table number_word(count: Count) -> Str {
@@ -32,8 +32,8 @@ pub fn describe(need: Need) -> Text {
     :even => "{dice} showing 2, 4 or 6"
     :low => "{dice} showing 1 or 2"
     :high => "{dice} showing 5 or 6"
-    :alike => if need.count == 2 { "a pair" } else { "{number_word(need.count)} of a kind" }
-    :run => "a run of {number_word(need.count)}"
+    :alike => "{number_word(need.count)} of a kind"
+    :run => "{number_word(need.count)} numbers in a row"
     :total(total) => "{dice} that total {total}"
   }
 }
@@ -65,4 +65,4 @@ expect progress(Need { count: 2, pattern: :total(9) }, []) == "Needs two dice th
 expect progress(Need { count: 2, pattern: :alike }, [4, 4]) == "Bitten through with 4 and 4."
 
 expect progress(Need { count: 3, pattern: :run }, [3])
-  == "Needs a run of three. It has 3, and takes a 1, 2, 4 or 5 next."
+  == "Needs three numbers in a row. It has 3, and takes a 1, 2, 4 or 5 next."

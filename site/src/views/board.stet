@@ -4,6 +4,7 @@ import ../board/point { Point }
 import ../play
 import ../rules/net { ends_of }
 import ../rules/outlook { nearest_cut }
+import ./fireflies { Fireflies }
 import ./ground { Ground }
 import ./lion { Lion, Mood }
 import ./mouse { Mouse }
@@ -14,7 +15,11 @@ pub view Board() {
   live shape = play.layout.shape
 
   <div class="board {@shape.name}-board">
-    <svg viewBox="0 0 {@shape.width} {@shape.height}" role="img" aria-label="The lion in the net">
+    <svg
+      viewBox="0 0 {@shape.width} {@shape.height}"
+      role="img"
+      aria-label={if play.status == :freed { "The lion, free" } else { "The lion in the net" }}
+    >
       <Ground shape={@shape} seed={play.number}/>
       for at, strand in play.strands key at {
         <Strand
@@ -41,6 +46,9 @@ pub view Board() {
       for at in 0..play.strands.size { <Tag at={at}/> }
     </div>
     <svg class="overlay" viewBox="0 0 {@shape.width} {@shape.height}" aria-hidden="true">
+      if play.status == :freed {
+        <g transform="translate({play.layout.place(:lion).svg()})"><Fireflies/></g>
+      }
       <Mouse place={mouse_place()} bite_count={play.game.dice_placed()}/>
     </svg>
   </div>
@@ -50,7 +58,9 @@ pub view Board() {
 fn mouse_place() -> Point {
   lion = play.layout.place(:lion)
   if play.status == :freed { return lion + Point(-10.0, -84.0) }
-  strand = play.last_bitten else return lion + Point(52.0, 84.0)
+  paws = lion + Point(52.0, 84.0)
+  if play.status == :caught { return paws }
+  strand = play.last_bitten else return paws
   height = if play.game.is_broken(strand) { 24.0 } else { tag_size(1).y }
   play.layout.rope(play.strands, strand).tag - Point(0.0, height / 2.0)
 }

@@ -26,6 +26,6 @@
 @keyframes leap {
   from { scale: 1; }
   18% { scale: 1.1 0.85; translate: 0 12px; }
-  50% { scale: 2; translate: 0 -70px; rotate: -8deg; }
+  50% { scale: 1.4; translate: 0 -24px; rotate: -8deg; }
   82% { scale: 1.2 1; translate: 0 6px; rotate: 0deg; }
 }
