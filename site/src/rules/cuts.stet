@@ -1,5 +1,5 @@
 // The search for the cheapest way to free the lion.
-import ./freedom { find_hold, is_free, is_tether, no_way_out }
+import ./freedom { find_hold, frees_lion, is_tether, no_way_out }
 import ./net { End, Region, Strand, region_count }
 
 pub spec fn printed_dice(strands: [Strand], cut: [Int]) -> Int {
@@ -10,7 +10,7 @@ spec fn price_of(prices: [u16], cut: [Int]) -> Int {
   range_list(0, prices.size).sum(at => if cut.has(at) { Int(prices[at]) } else { 0 })
 }
 
-spec fn price_round(strands: [Strand], prices: [u16], region: Region) -> Int {
+spec fn price_around(strands: [Strand], prices: [u16], region: Region) -> Int {
   require prices.size == strands.size
 
   range_list(0, strands.size)
@@ -23,10 +23,11 @@ pub data Cut { strands: List<Int>, dice: Int }
 pub fn dice_on(strands: [Strand], cut: [Int]) -> Int { cut.sum(at => strands[at].need.count) }
 
 pub fn cheapest_cut(strands: [Strand]) -> Cut {
-  claim is_free(strands, result.strands)
+  claim frees_lion(strands, result.strands)
+  claim every at in result.strands { 0 <= at < strands.size }
   claim result.dice == printed_dice(strands, result.strands)
-  claim every other: [Int] {
-    if is_free(strands, other) { result.dice <= printed_dice(strands, other) }
+  claim every other: List<Int> {
+    if frees_lion(strands, other) { result.dice <= printed_dice(strands, other) }
   }
 
   cheapest_at_prices(strands, strands.map(strand => u16(strand.need.count)))
@@ -36,26 +37,27 @@ pub fn cheapest_cut(strands: [Strand]) -> Cut {
 // a few thousand regions, so this tries them all.
 pub fn cheapest_at_prices(strands: [Strand], prices: [u16]) -> Cut {
   require prices.size == strands.size
-  claim is_free(strands, result.strands)
+  claim frees_lion(strands, result.strands)
+  claim every at in result.strands { 0 <= at < strands.size }
   claim result.dice == price_of(prices, result.strands)
-  claim every other: [Int] {
-    if is_free(strands, other) { result.dice <= price_of(prices, other) }
+  claim every other: List<Int> {
+    if frees_lion(strands, other) { result.dice <= price_of(prices, other) }
   }
 
   var best: Region = 0
   var lowest = border_price(strands, prices, best)
   for region in 1..region_count {
-    invariant lowest == price_round(strands, prices, best)
+    invariant lowest == price_around(strands, prices, best)
     invariant every tried: Region {
-      if tried < region { lowest <= price_round(strands, prices, tried) }
+      if tried < region { lowest <= price_around(strands, prices, tried) }
     }
 
     price = border_price(strands, prices, Region(region))
     if price < lowest { (best, lowest) = (Region(region), price) }
   }
 
-  prove every other: [Int] {
-    if is_free(strands, other) { lowest <= price_of(prices, other) }
+  prove every other: List<Int> {
+    if frees_lion(strands, other) { lowest <= price_of(prices, other) }
   } by {
     includes_a_border(strands, prices, other)
   }
@@ -65,7 +67,8 @@ pub fn cheapest_at_prices(strands: [Strand], prices: [u16]) -> Cut {
 
 pub fn border(strands: [Strand], region: Region) -> List<Int> {
   claim every at in 0..strands.size { result.has(at) == strands[at].leaves(region) }
-  claim is_free(strands, result)
+  claim every at in result { 0 <= at < strands.size }
+  claim frees_lion(strands, result)
 
   var found = List<Int>()
   for at, strand in strands {
@@ -81,7 +84,7 @@ pub fn border(strands: [Strand], region: Region) -> List<Int> {
 
 fn border_price(strands: [Strand], prices: [u16], region: Region) -> Int {
   require prices.size == strands.size
-  claim result == price_round(strands, prices, region)
+  claim result == price_around(strands, prices, region)
 
   var total = 0
   for at, strand in strands {
@@ -92,12 +95,13 @@ fn border_price(strands: [Strand], prices: [u16], region: Region) -> Int {
 }
 
 proof fn includes_a_border(strands: [Strand], prices: [u16], cut: [Int]) {
-  require prices.size == strands.size and is_free(strands, cut)
+  require prices.size == strands.size and max(strands.size, cut.size) <= Size.max_items()
+  require frees_lion(strands, cut)
   claim any region: Region {
-    price_round(strands, prices, region) <= price_of(prices, cut)
+    price_around(strands, prices, region) <= price_of(prices, cut)
   }
 
   if find_hold(strands, cut) is :loose(region) {
-    prove price_round(strands, prices, region) <= price_of(prices, cut)
+    prove price_around(strands, prices, region) <= price_of(prices, cut)
   }
 }

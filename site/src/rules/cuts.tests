@@ -1,3 +1,4 @@
+import ./freedom { is_free }
 import ./need { Count }
 import ./samples { a, sample_strands, strand }
 

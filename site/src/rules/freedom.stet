@@ -1,5 +1,5 @@
 // When the lion is free. Here and elsewhere, a cut lists the positions of the broken strands.
-import ./net { End, Region, Strand, is_inside, with_knot }
+import ./net { End, Region, Strand, is_inside, region_count, with_knot }
 
 pub spec fn are_joined(strands: [Strand], cut: [Int], one: End, other: End) -> Bool {
   any at in 0..strands.size { not cut.has(at) and strands[at].joins(one, other) }
@@ -16,6 +16,10 @@ pub spec fn is_tether(strands: [Strand], cut: [Int], path: [End]) -> Bool {
   is_path_from_lion(strands, cut, path) and path[path.size - 1] is :stake(_)
 }
 
+pub spec fn frees_lion(strands: [Strand], cut: [Int]) -> Bool {
+  not any path: [End] { is_tether(strands, cut, path) }
+}
+
 pub spec fn is_cut_off(strands: [Strand], cut: [Int], region: Region) -> Bool {
   every at in 0..strands.size {
     if strands[at].leaves(region) { cut.has(at) }
@@ -26,7 +30,7 @@ pub spec fn is_cut_off(strands: [Strand], cut: [Int], region: Region) -> Bool {
 pub type Hold = tethered(List<End>) | loose(Region)
 
 pub fn is_free(strands: [Strand], cut: [Int]) -> Bool {
-  claim result == not any path: [End] { is_tether(strands, cut, path) }
+  claim result == frees_lion(strands, cut)
 
   hold = find_hold(strands, cut)
   if hold is :loose(region) {
@@ -40,6 +44,8 @@ pub fn is_free(strands: [Strand], cut: [Int]) -> Bool {
 
 // Spreads out from the lion, a knot at a time, until it meets a stake or runs out of rope.
 pub fn find_hold(strands: [Strand], cut: [Int]) -> Hold {
+  claim terminates
+  claim never panics
   claim match result {
     :tethered(path) => is_tether(strands, cut, path)
     :loose(region) => is_cut_off(strands, cut, region)
@@ -49,6 +55,8 @@ pub fn find_hold(strands: [Strand], cut: [Int]) -> Hold {
   var paths = Map<End, List<End>>()
   paths[:lion] = [:lion]
   loop {
+    decreases region_count - reached
+    invariant paths.size <= reached + 1 and every _, path in paths { path.size <= reached + 1 }
     invariant every end: End {
       if is_inside(end, reached) {
         paths.get(end) is some(path)

@@ -1,8 +1,8 @@
 // One night's gnawing: the turns, the dice and the bites.
 import json { Json }
-import ./freedom { is_free, is_tether }
+import ./freedom { frees_lion, is_free }
 import ./need { Face }
-import ./net { End, Strand }
+import ./net { Strand }
 
 pub const turn_count = 10
 pub const dice_per_turn = 3
@@ -83,7 +83,7 @@ pub fn Game.broken(self) -> List<Int> {
 }
 
 pub fn Game.status(self) -> Status {
-  claim (result == :freed) == not any path: [End] { is_tether(@strands, @broken(), path) }
+  claim (result == :freed) == frees_lion(@strands, @broken())
   claim if result != :freed { (result == :caught) == (@turns_done == 10) }
 
   if is_free(@strands, @broken()) { return :freed }
@@ -98,6 +98,14 @@ pub fn Game.dice_placed(self) -> Int { @bites.sum(dice => dice.size) }
 pub fn Game.throws(self) -> Int { @turns_done + reroll_count - @rerolls_left }
 
 pub fn Game.fits(self, face: Face, strand: Int) -> Bool {
+  // No die that could help to finish a strand is turned away.
+  claim every rest: [Face] {
+    if 0 <= strand < @strands.size
+        and need.is_met(@strands[strand].need, @bites[strand] + [face] + rest) {
+      result
+    }
+  }
+
   0 <= strand < @strands.size and @strands[strand].need.allows(@bites[strand] + [face])
 }
 

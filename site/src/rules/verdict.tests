@@ -1,3 +1,4 @@
+import ./bot { played_out }
 import ./need { Face }
 import ./samples { sample_game }
 
@@ -28,4 +29,13 @@ test "bites change which cut is nearest, but not which is cheapest" {
   verdict = judge(after_bites([(1, 0), (2, 0), (3, 0), (1, 1), (1, 1)]))
   expect verdict.yours == Cut { strands: [0, 1], dice: 6 } and verdict.dice_short == 1
   expect verdict.cheapest == Cut { strands: [2, 4, 6], dice: 4 } and verdict.stars() == 0
+}
+
+test "in whole games, only a win earns stars, and nobody beats the cheapest cut" {
+  set_time_limit(2m)
+  for number in 1..=25 {
+    game = played_out(:great, number)
+    verdict = judge(game)
+    expect (verdict.stars() > 0) == (game.status() == :freed) and verdict.extra_dice() >= 0
+  }
 }
