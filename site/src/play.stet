@@ -138,6 +138,9 @@ fn notice_ending() {
   ended = @outcome else return
   record.add_game(@level, ended.stars())
   sound.make(if @status == :freed { :fanfare } else { :lament })
+
+  // Several cuts may tie for cheapest, and then the player's own is the one to show first.
+  if ended.stars() == 3 { @shown = :yours }
   settle()
 }
 

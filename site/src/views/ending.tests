@@ -74,3 +74,16 @@ test "the next net is a fresh one" {
   tab.click("Next net")
   expect tab.count(css(".tag")) > 7 and tab.is_visible("Turn 1 of 10")
 }
+
+test "a cheapest cut of your own earns three stars, and is shown first" {
+  tab = open_sample([6, 1, 1, 5, 4])
+  bite(tab, 0, 2)
+  bite(tab, 1, 4)
+  end_turn(tab)
+  bite(tab, 0, 6)
+  bite(tab, 1, 6)
+  expect tab.count(css(".earned")) == 3
+    and tab.attribute(css("#cut-yours"), "aria-pressed") == "true"
+  expect tab.count(css("#rope-2.shown, #rope-4.shown, #rope-6.shown")) == 3
+  expect tab.count(css(".strand.shown")) == 3
+}

@@ -35,7 +35,7 @@ pub view Help(on.close) {
         </li>
         <li>
           <strong>"You have three rerolls for the whole night. "</strong>
-          "Each throws all the dice that you still hold."
+          "Each throws all the dice that you haven't placed this turn."
         </li>
         <li>
           <strong>"A cheapest cut earns three stars. "</strong>

@@ -11,6 +11,7 @@ path { fill: none; stroke-linecap: round; stroke-linejoin: round; }
 .leak .halo { stroke: #ff4a3044; }
 
 .slack { --rope: #6f6a60; }
+.shown { --rope: var(--gold); }
 .broken { --rope: #8d7a5c; }
 .frayed { animation: spring 0.7s ease-out; }
 
