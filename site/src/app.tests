@@ -1,5 +1,5 @@
 import json
-import test_tabs { BrowserTab, css, open_tab, wait }
+import test_tabs { BoundingBox, BrowserTab, css, open_tab, wait }
 import ./helpers { bite, end_turn, open_sample, tag }
 import ./night { Night }
 import ./rules/bot
@@ -21,6 +21,19 @@ test "ropes are drawn between the knots and stakes that they join" {
     ["M", x, y, "L", far_x, far_y] = line.split(' ').list() else panic("a rope isn't a line")
     expect tab.count(css(".knot[transform='translate({x} {y})']")) == 1
     expect tab.count(css(".{far_end}[transform='translate({far_x} {far_y})']")) == 1
+  }
+}
+
+test "each tag hangs on its own rope" {
+  tab = open_tab("/?net=great-3")
+  (width, height) = each((1280, 800), (390, 740))
+  tab.resize(width, height)
+  wait(1s)
+  ropes = tab.bounding_boxes(css(".strand"))
+  expect ropes.size > 20
+  for at, box in tab.bounding_boxes(css(".tag")) {
+    (x, y) = (box.x + box.width / 2.0, box.y + box.height / 2.0)
+    expect ropes[at].overlaps(BoundingBox { x: x - 1.0, y: y - 1.0, width: 2.0, height: 2.0 })
   }
 }
 

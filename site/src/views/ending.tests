@@ -87,3 +87,9 @@ test "a cheapest cut of your own earns three stars, and is shown first" {
   expect tab.count(css("#rope-2.shown, #rope-4.shown, #rope-6.shown")) == 3
   expect tab.count(css(".strand.shown")) == 3
 }
+
+test "a dearer win goes on the record, but not as three stars" {
+  tab = win_at_the_stakes()
+  tab.click("New net")
+  expect tab.is_visible("Freed 1 of 1, 0 with three stars")
+}

@@ -34,6 +34,7 @@ test "a strand that no longer holds the lion fades, and says so" {
   bite(tab, 0, 2)
   bite(tab, 1, 4)
   expect tab.texts(css(".slack .need")) == ["triple"]
+  expect tab.count(css(".strand.slack")) == 1 and tab.count(css("#rope-5.slack")) == 1
   tab.click(tag(5))
   expect advice(tab) == "That strand is slack, so cutting it won't help."
 }
