@@ -1,12 +1,63 @@
 # Gnaw the Lion Free
 
-A web page, written in Stet. Its tests and `stet run` need Node 22.15 or later.
+A solo dice game on a rope net. You're the mouse, and you have ten turns to cut every path from the lion to the stakes. The ending compares your cut with the cheapest one that you could have chosen.
 
-    stet run --watch    # serves it at http://127.0.0.1:8080, and shows each change that you save
-    stet test           # checks the code and runs its tests
+It's a page of HTML and SVG, written in Stet. Stet's pages are experimental, and this one has been tried only in Chromium.
+
+    stet run --watch    # serves the page, and needs Node 22.15 or later
+    stet test           # runs the tests, some of them in Chromium
+    stet prove          # proves the claims
     stet release        # writes the site to site/dist
 
-- site/ is the page. There, src/app.stet is its code, src/app.tests has its tests, index.html has its title and style.css has its styles.
-- `stet new src server` adds a server, if you need one. `stet run --watch` then serves the app at http://127.0.0.1:8081, and the release is out/main.
-- package.stet limits what the page can access.
-- AGENTS.md has instructions for coding agents. `stet doc first page` prints the guide to the language and to pages.
+## How to play
+
+- **Bite.** Each turn you roll three dice, and may place two. Drag a die to a strand, or click one and then the other. A strand's tag says what it needs, and it snaps when its slots are full.
+- **Reroll.** You have three for the whole game. Each throws all of this turn's dice that you haven't placed.
+- **Plan.** Click strands while you hold no die to chalk them. The page draws in red a path that your plan would leave, or says that it leaves none.
+- **Score.** A cheapest cut earns three stars, one within two dice of that earns two, and any other earns one. Bites outside your cut don't count against you.
+
+By keyboard, 1, 2 and 3 pick up a die, Tab and Enter place it, R rerolls and N ends the turn. "New net" has three sizes, and "Share" copies a link to the net that you're on.
+
+## The rules that it keeps
+
+These are proved of the code in site/src/rules, for every net and every roll. Most are claims about calls that return, so they don't rule out a panic.
+
+- The lion is free exactly when no unbroken path joins him to a stake. (freedom.stet, game.stet)
+- Placed dice never move. No move takes a die off a strand or changes the net, and a bite moves just one die from the hand to the chosen strand. (game.stet)
+- The cheapest cut frees the lion, its total is the sum of its strands' printed counts, and no cut that frees him has a smaller total. The cut that it's compared with would free him too. (cuts.stet, verdict.stet)
+- A strand is broken exactly when its dice meet its need. It takes any die that could help to finish it, and no bite can leave it impossible to finish. (need.stet, game.stet)
+- A turn has at most two bites, and a game at most three rerolls. The game is lost when the tenth turn ends with the lion still held, and no move changes a game that's over. (game.stet)
+
+These are only tested.
+
+- All that the page draws and says, and how clicks, drags and keys become moves.
+- Which cut counts as yours, its total and its stars.
+- The red path and the totals of a plan, and which strands are slack.
+- That a fresh net has several stakes, and can be cut within the twenty bites. A bot that always sees the quickest cut wins about nine in ten of the largest nets.
+- That tags don't overlap and ropes don't cross. The layout tries up to 200 arrangements, and would use the last if none were clear.
+- Saving, the record and links. Nothing checks what the sounds are like.
+
+## Choices that the brief left open
+
+- Three dice and two bites a turn. With three bites, the bot won nearly every game with turns to spare.
+- A strand takes its dice in any order. A run doesn't wrap from 6 to 1.
+- The cheapest cut is never one of the three plain circles: beside the lion, between the rings or at the stakes.
+- Each tab has its own game, which survives a reload with the same dice to come. Following a link replaces that tab's game.
+- A link or a retry gives the same net with new dice. A link holds only a size and a number, so a change to weave.stet changes the net that an old link opens.
+- The record counts finished games, including retries, and not those that were given up.
+
+## The code
+
+| In site/src | What it has |
+|-|-|
+| rules/ | The rules, the making of nets and the search for cuts, with no vars or views |
+| board/ | Where knots and tags lie |
+| play.stet | The game on the table, and the moves that the views call |
+| views/ | The markup, each file with its own styles |
+
+It uses Stet's look, icons, dialog, toasts and shortcuts. It leaves these parts:
+
+- extra/sortable reorders lists, and a die here goes once to a spot on a picture.
+- extra/data_table has nothing to show, since the record is one line on each size's button.
+- extra/zoomable would take the drags and double clicks over a board where a stray tap can't be undone. The net is laid out afresh for an upright screen instead.
+- Tooltips would cover neighboring tags. Choosing a strand spells out its need under the dice, which works by touch too.
