@@ -1,5 +1,5 @@
 import json
-import test_tabs { BoundingBox, BrowserTab, css, open_tab, wait }
+import test_tabs { BrowserTab, css, open_tab, wait }
 import ./helpers { bite, end_turn, open_sample, tag }
 import ./night { Night }
 import ./rules/bot
@@ -33,7 +33,8 @@ test "each tag hangs on its own rope" {
   expect ropes.size > 20
   for at, box in tab.bounding_boxes(css(".tag")) {
     (x, y) = (box.x + box.width / 2.0, box.y + box.height / 2.0)
-    expect ropes[at].overlaps(BoundingBox { x: x - 1.0, y: y - 1.0, width: 2.0, height: 2.0 })
+    expect -1.0 < x - ropes[at].x < ropes[at].width + 1.0
+    expect -1.0 < y - ropes[at].y < ropes[at].height + 1.0
   }
 }
 
