@@ -30,12 +30,24 @@ pub type Game {
   claim every at in 0..@strands.size { @strands[at].need.allows(@bites[at]) }
   // Placed dice never move, and the net never changes under them.
   claim every method { @strands == old @strands and keeps_bites(old @bites, @bites) }
+  // Each die that's placed uses up one of the turn's bites, and only the next turn gives them back.
+  claim every method {
+    if @turns_done == old @turns_done {
+      dice_among(@bites) + @bites_left == old (dice_among(@bites) + @bites_left)
+    } else {
+      @turns_done == old @turns_done + 1 and @bites == old @bites
+    }
+  }
+  // Nothing gives back a reroll.
+  claim every method { @rerolls_left <= old @rerolls_left }
   // Once it's over, it stays as it ended.
   claim every pub method {
     if old @status() != :playing { identical(self, old self) }
   }
 
 pub Game is Json
+
+spec fn dice_among(bites: [List<Face>]) -> Int { bites.sum(dice => dice.size) }
 
 spec fn keeps_bites(before: [List<Face>], after: [List<Face>]) -> Bool {
   before.size == after.size and every at in 0..before.size {
@@ -139,7 +151,7 @@ pub fn Game.reroll(edit self) -> Bool {
   claim result == old (@status() == :playing and @rerolls_left > 0 and @bites_left > 0)
   claim if result { @rerolls_left == old @rerolls_left - 1 } else { identical(self, old self) }
   claim every place: Int { (@die(place) is none) == ((old self).die(place) is none) }
-  claim @bites == old @bites and @turns_done == old @turns_done
+  claim @bites == old @bites and @turns_done == old @turns_done and @bites_left == old @bites_left
 
   if @status() != :playing or @rerolls_left == 0 or @bites_left == 0 { return false }
   @rerolls_left -= 1
