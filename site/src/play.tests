@@ -77,7 +77,12 @@ test "a saved game that breaks the rules gives way to a fresh one" {
   tab.store(
     :tab,
     storage_key,
-    each(saved.replace("[5]", "[1]"), saved.replace("[],", ""), "nonsense"),
+    each(
+      saved.replace("[5]", "[1]"),
+      saved.replace("[],", ""),
+      saved.replace("[null,2,6]", "[null,2,6,4,4]"),
+      "nonsense",
+    ),
   )
   tab.reload()
   expect tab.count(css(".tag")) > 7

@@ -28,6 +28,17 @@ pub type Game {
 }
   claim @bites.size == @strands.size
   claim every at in 0..@strands.size { @strands[at].need.allows(@bites[at]) }
+  // The hand has three places until the hunters come, with a gap for each of this turn's bites.
+  claim @hand.size == if @turns_done == 10 { 0 } else { 3 }
+  claim @hand.count(die => die is none) + @bites_left == 2
+  // Those bites are on the net, beside at most two from each earlier turn.
+  claim 0 <= dice_among(@bites) - (2 - @bites_left) <= 2 * @turns_done
+  // Each throw has its own three rolls, one for each place in the hand.
+  claim every place in 0..@hand.size {
+    @hand[place] is none
+      or @hand[place] == @rolls.get(3 * throws_after(@turns_done, @rerolls_left) + place)
+  }
+  claim every method { @rolls == old @rolls }
   // Placed dice never move, and the net never changes under them.
   claim every method { @strands == old @strands and keeps_bites(old @bites, @bites) }
   // Each die that's placed uses up one of the turn's bites, and only the next turn gives them back.
@@ -49,6 +60,9 @@ pub Game is Json
 
 spec fn dice_among(bites: [List<Face>]) -> Int { bites.sum(dice => dice.size) }
 
+// The opening throw is number 0, and each new turn or reroll makes the next.
+spec fn throws_after(turns_done: Int, rerolls_left: Int) -> Int { turns_done + 3 - rerolls_left }
+
 spec fn keeps_bites(before: [List<Face>], after: [List<Face>]) -> Bool {
   before.size == after.size and every at in 0..before.size {
     before[at].size <= after[at].size
@@ -57,11 +71,13 @@ spec fn keeps_bites(before: [List<Face>], after: [List<Face>]) -> Bool {
 }
 
 pub fn Game.new(take strands: List<Strand>, take rolls: Rolls) -> Game {
+  claim never panics
+  claim result.strands == strands and result.rolls == rolls
   claim result.turns_done == 0 and result.bites_left == 2 and result.rerolls_left == 3
   claim every dice in result.bites { dice.is_empty() }
 
   bites = List.filled(strands.size, List<Face>())
-  hand = rolls[..dice_per_turn].map(face => some(face))
+  hand = dice_of_throw(rolls, 0)
   Game {
     strands,
     bites,
@@ -102,7 +118,11 @@ pub fn Game.status(self) -> Status {
   if @turns_done == turn_count { :caught } else { :playing }
 }
 
-pub fn Game.die(self, place: Int) -> Face? { try @hand.get(place) }
+pub fn Game.die(self, place: Int) -> Face? {
+  claim result == if 0 <= place < @hand.size { @hand[place] } else { none }
+
+  try @hand.get(place)
+}
 
 pub fn Game.dice_placed(self) -> Int { @bites.sum(dice => dice.size) }
 
@@ -123,6 +143,7 @@ pub fn Game.fits(self, face: Face, strand: Int) -> Bool {
 
 // Moves a die from the hand to a strand. Like the other moves, it returns false if it's refused.
 pub fn Game.bite(edit self, place: Int, strand: Int) -> Bool {
+  claim never panics
   claim result
     == (old @status() == :playing
       and old @bites_left > 0
@@ -148,14 +169,15 @@ pub fn Game.bite(edit self, place: Int, strand: Int) -> Bool {
 
 // Throws again every die that's still in the hand.
 pub fn Game.reroll(edit self) -> Bool {
+  claim never panics
   claim result == old (@status() == :playing and @rerolls_left > 0 and @bites_left > 0)
   claim if result { @rerolls_left == old @rerolls_left - 1 } else { identical(self, old self) }
   claim every place: Int { (@die(place) is none) == ((old self).die(place) is none) }
   claim @bites == old @bites and @turns_done == old @turns_done and @bites_left == old @bites_left
 
   if @status() != :playing or @rerolls_left == 0 or @bites_left == 0 { return false }
+  thrown = dice_of_throw(@rolls, @throws() + 1)
   @rerolls_left -= 1
-  thrown = @latest_throw()
   for place, edit die in @hand {
     if die is not none { die = thrown[place] }
   }
@@ -165,18 +187,20 @@ pub fn Game.reroll(edit self) -> Bool {
 
 // Drops what's left in the hand, and throws the next turn's dice if there is one.
 pub fn Game.end_turn(edit self) -> Bool {
+  claim never panics
   claim result == (old @status() == :playing)
   claim if result { @turns_done == old @turns_done + 1 and @bites_left == 2 }
   claim @bites == old @bites and @rerolls_left == old @rerolls_left
 
   if @status() != :playing { return false }
+  next_throw = @throws() + 1
   @turns_done += 1
   @bites_left = bites_per_turn
-  @hand = if @turns_done < turn_count { @latest_throw() } else { [] }
+  @hand = if @turns_done < turn_count { dice_of_throw(@rolls, next_throw) } else { [] }
   true
 }
 
-fn Game.latest_throw(self) -> List<Face?> {
-  first = @throws() * dice_per_turn
-  @rolls[first..first + dice_per_turn].map(face => some(face))
+fn dice_of_throw(rolls: Rolls, throw: Int) -> List<Face?> {
+  first = throw * dice_per_turn
+  rolls[first..first + dice_per_turn].map(face => some(face))
 }

@@ -26,6 +26,17 @@ test "a reroll throws only the dice in the hand, and there are three for the who
   expect not game.reroll()
 }
 
+test "the thirteen throws of a full game show all of its rolls, each once" (rolls: Rolls) {
+  var game = sample_game(rolls)
+  var seen = copy game.hand
+  for throw in 1..13 {
+    expect if throw is 1 | 5 | 12 { game.reroll() } else { game.end_turn() }
+    seen += game.hand
+  }
+
+  expect seen == rolls.map(face => some(face))
+}
+
 test "after two bites, the third die can't be placed or rerolled" {
   var game = sample_game([1, 1, 1])
   expect game.bite(0, 5) and game.bite(1, 5) and not game.bite(2, 5)
