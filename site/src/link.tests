@@ -1,8 +1,68 @@
+import codec
+import json
+import sha256
 import test_tabs { css, open_tab }
 import ./helpers { end_turn }
+import ./night { Night }
+import ./rules/need { Pattern }
+import ./rules/net { End }
+import ./rules/weave { weave }
 
 test "a net's name reads back" (level: Level, number: NetNumber) {
   expect parse(write(level, number)) == some((level, number))
+}
+
+// These spell a net without the page's words or its saved form, so that those are free to change.
+fn spell_end(end: End) -> Text {
+  match end {
+    :lion => "L"
+    :knot(id) => "k{id}"
+    :stake(id) => "s{id}"
+  }
+}
+
+fn spell_pattern(pattern: Pattern) -> Text {
+  match pattern {
+    :exactly(face) => "face{face}"
+    :odd => "odd"
+    :even => "even"
+    :low => "low"
+    :high => "high"
+    :alike => "alike"
+    :run => "run"
+    :total(total) => "total{total}"
+  }
+}
+
+// A digest of every strand of the nets that these links open.
+fn fingerprint(size: Str, first: Int, last: Int) -> Text {
+  var spelled = ""
+  for linked in first..=last {
+    (level, number) = parse("{size}-{linked}") else panic("a link no longer opens")
+    for strand in weave(level, number) {
+      spelled.add("{spell_end(strand.from)} {spell_end(strand.to)} ")
+      spelled.add("{strand.need.count} {spell_pattern(strand.need.pattern)}\n")
+    }
+  }
+
+  codec.hex(sha256.sha256(spelled)[..6])
+}
+
+// These come from the first release. If one changes, links that people have shared open other nets.
+// So don't update it: give the new nets a new name in the link.
+test fingerprint {
+  "snare", 1, 40            => "ffefe5b8b117"
+  "net", 1, 40              => "c352b456b281"
+  "great", 1, 40            => "fad99fb6e0b0"
+  "snare", 999_990, 999_999 => "b993ad36d493"
+  "net", 999_990, 999_999   => "d6c2769cb24a"
+  "great", 999_990, 999_999 => "422450d6034f"
+}
+
+test "the page opens the net that a link has always opened" with test_tabs {
+  (level, number) = (each(Level.snare, Level.net, Level.great), NetNumber(each(1, 999_999)))
+  tab = open_tab("/?net={write(level, number)}")
+  expect json.decode<Night>(tab.stored(:tab, "night") else "").game.strands == weave(level, number)
 }
 
 test "a friend who follows a shared link gets the same net, from its first turn" with test_tabs {
