@@ -2,9 +2,10 @@
 // some strands left out and some stakes driven in outside.
 import json { Json }
 import random { Rng }
-import ./cuts { border, cheapest_cut, dice_on }
+import ./cuts { cheapest_cut }
+import ./freedom { frees_lion }
 import ./need { Count, Face, Need, Pattern }
-import ./net { End, KnotId, Region, StakeId, Strand, region_count }
+import ./net { End, KnotId, Region, StakeId, Strand, is_inside, region_count }
 
 // `sides` is the number of knots in each ring, and the cheapest cut takes at least `least_dice`.
 pub table Level | title: Str | sides: Int | stakes: Int | most_strands: Int | least_dice: Int
@@ -19,7 +20,43 @@ pub Level is Json
 pub type NetNumber = Int where 1 <= it <= max_net_number
 pub const max_net_number = 999_999
 
+// How far out an end lies: the lion, then the inner ring, the outer ring and the stakes.
+spec fn depth(level: Level, end: End) -> Int {
+  match end {
+    :lion => 0
+    :knot(id) => if id < level.sides { 1 } else { 2 }
+    :stake(_) => 3
+  }
+}
+
+// A circle runs all the way round, just outside the ends of this depth.
+type Circle = Int where 0 <= it <= 2
+
+spec fn crosses(level: Level, from: End, to: End, circle: Circle) -> Bool {
+  (depth(level, from) <= circle) != (depth(level, to) <= circle)
+}
+
+spec fn circle_dice(level: Level, strands: [Strand], circle: Circle) -> Int {
+  strands.sum(strand => if crosses(level, strand.from, strand.to, circle) {
+    strand.need.count
+  } else {
+    0
+  })
+}
+
 pub fn weave(level: Level, number: NetNumber) -> List<Strand> {
+  // It holds the lion, and there's no quick way out.
+  claim not frees_lion(result, [])
+  claim cheapest_cut(result).dice >= 10
+
+  // None of the three plain circles is cheapest, or even ties for it.
+  claim every circle: Circle {
+    cheapest_cut(result).dice < circle_dice(level, result, circle)
+  }
+
+  // It can be cut within the twenty bites.
+  claim cheapest_cut(result).dice <= 17
+
   var rng = random.stream(number, Int(level))
   loop {
     strands = draft(level, edit rng)
@@ -32,13 +69,25 @@ pub fn weave(level: Level, number: NetNumber) -> List<Strand> {
 fn is_worth_playing(level: Level, strands: [Strand]) -> Bool {
   if strands.size > level.most_strands or has_loose_knot(level, strands) { return false }
   if gaps_in_inner_ring(level, strands) > 2 { return false }
-  circles: List<Region> = [0, Region((1 << level.sides) - 1), region_count - 1]
-  obvious = circles.map(region => dice_on(strands, border(strands, region)))
+  obvious = List.filled_by(3, circle => dice_round(level, strands, Circle(circle)))
 
   // This rules out most drafts before the slower search.
   if obvious.any(dice => dice <= level.least_dice) { return false }
   cheapest = cheapest_cut(strands).dice
   cheapest >= level.least_dice and obvious.all(dice => dice > cheapest)
+}
+
+fn dice_round(level: Level, strands: [Strand], circle: Circle) -> Int {
+  claim result == circle_dice(level, strands, circle)
+
+  region: Region = match circle {
+    0 => 0
+    1 => Region((1 << level.sides) - 1)
+    2 => region_count - 1
+  }
+
+  prove every end: End { is_inside(end, region) == (depth(level, end) <= circle) }
+  strands.sum(strand => if strand.leaves(region) { strand.need.count } else { 0 })
 }
 
 // Without that ring, a net falls into separate wedges, and no cut bears on another.
@@ -56,9 +105,13 @@ fn has_loose_knot(level: Level, strands: [Strand]) -> Bool {
 
 // On each side, the inner knot lines up with the stake, and an outer knot lies to either hand.
 fn draft(level: Level, edit rng: Rng) -> List<Strand> {
+  claim circle_dice(level, result, 0) <= 3 * level.sides
+
   staked = rng.sample(List.filled_by(level.sides, side => Int(side)), level.stakes)
   var ties = List<(End, End, Span)>()
   for side in 0..level.sides {
+    invariant ties.count(tie => crosses(level, tie.0, tie.1, 0)) == side
+
     inner = inner_knot(level, side)
     (left, right) = (outer_knot(level, side - 1), outer_knot(level, side))
     ties.push((:lion, inner, :spoke))
@@ -73,7 +126,10 @@ fn draft(level: Level, edit rng: Rng) -> List<Strand> {
   }
 
   var strands = List<Strand>()
-  for (from, to, span) in ties {
+  for at, (from, to, span) in ties {
+    invariant circle_dice(level, strands, 0)
+      <= 3 * ties[..at].count(tie => crosses(level, tie.0, tie.1, 0))
+
     if rng.chance(span.chance) {
       strands.push(Strand { from, to, need: draw_need(level, span, edit rng) })
     }

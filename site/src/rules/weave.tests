@@ -1,4 +1,5 @@
 import ./bot { played_out }
+import ./cuts { border, dice_on }
 import ./freedom { is_free }
 
 test "a number always gives the same net, and other numbers give others" {
@@ -15,6 +16,19 @@ test "a net holds the lion at several stakes, and can be cut with bites to spare
     expect not is_free(strands, [])
     expect 10 <= cheapest_cut(strands).dice <= 17
   }
+}
+
+test "any number gives a net with all its stakes, and no plain circle is cheapest" (
+  level: Level,
+  number: NetNumber,
+) {
+  set_time_limit(2m)
+  strands = weave(level, number)
+  expect net.ends_of(strands).count(end => end is :stake(_)) == 3 + Int(level)
+  inner_rings: List<Region> = [0b1111, 0b1_1111, 0b11_1111]
+  circles: List<Region> = [0, inner_rings[Int(level)], 0b1111_1111_1111]
+  cheapest = cheapest_cut(strands).dice
+  for region in circles { expect dice_on(strands, border(strands, region)) > cheapest }
 }
 
 test "a player who always sees the quickest cut wins most games, but not all" {
