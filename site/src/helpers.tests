@@ -7,11 +7,7 @@ import ./rules/samples { sample_game }
 // Opens the page on the net in rules/samples.tests, with dice that come up as given.
 pub fn open_sample(rolls: [Face]) -> BrowserTab {
   tab = open_blank_tab()
-  tab.store(:tab, "night", json.encode(Night {
-    level: :snare,
-    number: 1,
-    game: sample_game(rolls),
-  }))
+  tab.store(:tab, "night", json.encode(Night(:snare, 1, sample_game(rolls))))
 
   // Sound needs a real browser, which is much slower than the simulated one.
   tab.store(:local, "sound", "false")

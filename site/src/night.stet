@@ -1,26 +1,60 @@
 // A game, with the net that it's played on. This is what a tab keeps across a reload.
 import json { Json }
+import ./rules/freedom { is_free }
 import ./rules/game { Game, Rolls, roll_count }
 import ./rules/need { Face }
+import ./rules/net { Strand }
 import ./rules/weave { Level, NetNumber, max_net_number, weave }
 
-// `chalk` has the strands that the player has marked as a plan.
-pub data Night { level: Level, number: NetNumber, game: Game, chalk: List<Int> = [] }
+// A saved night is tested against these claims and Game's, and isn't read if it breaks one.
+pub type Night {
+  pub readonly level: Level,
+  pub readonly number: NetNumber,
+  pub readonly game: Game,
+  // The strands that the player has marked as a plan.
+  pub readonly chalk: List<Int> = [],
+}
+  claim is_playable(@level, @game.strands)
+  claim every at in @chalk { 0 <= at < @game.strands.size }
+  // A night stays on its net.
+  claim every method {
+    @level == old @level and @number == old @number and @game.strands == old @game.strands
+  }
+
 pub Night is Json { is_saved = true }
+
+// Whether a net can be drawn on the board, and holds the lion to begin with.
+fn is_playable(level: Level, strands: [Strand]) -> Bool {
+  strands.size <= level.most_strands
+    and strands.all(strand => strand.from != strand.to)
+    and not is_free(strands, [])
+}
+
+pub fn Night.new(level: Level, number: NetNumber, take game: Game) -> Night {
+  proved require is_playable(level, game.strands)
+
+  Night { level, number, game }
+}
 
 pub fn any_number() -> NetNumber { NetNumber(1 + Random.below(max_net_number)) }
 
 // The number settles the net, but the dice are always new.
 pub fn deal(level: Level, number: NetNumber) -> Night {
-  Night { level, number, game: Game(weave(level, number), roll_all()) }
+  Night(level, number, Game(weave(level, number), roll_all()))
 }
 
-pub fn Night.retried(self) -> Night {
-  Night { level: @level, number: @number, game: Game(@game.strands, roll_all()) }
-}
+pub fn Night.retried(self) -> Night { Night(@level, @number, Game(@game.strands, roll_all())) }
+
+pub fn Night.bite(edit self, place: Int, strand: Int) -> Bool { @game.bite(place, strand) }
+pub fn Night.reroll(edit self) -> Bool { @game.reroll() }
+pub fn Night.end_turn(edit self) -> Bool { @game.end_turn() }
 
 pub fn Night.toggle_chalk(edit self, strand: Int) {
+  require 0 <= strand < @game.strands.size
+
   if @chalk.has(strand) { @chalk.retain(other => other != strand) } else { @chalk.push(strand) }
 }
+
+pub fn Night.clear_chalk(edit self) { @chalk = [] }
 
 fn roll_all() -> Rolls { List.filled_by(roll_count, _ => Face(1 + Random.below(6))) }

@@ -1,4 +1,6 @@
 import json
+import ./rules/net { End }
+import ./rules/samples { strand }
 
 // This is what the first release saved, on the second turn of a game on the sample net.
 const first_save = `{"level":"snare","number":1,"game":{"strands":[`
@@ -36,4 +38,26 @@ test "a saved game can't have more bites, or fewer, than its turns and its hand 
   expect not is_read_with("[6],[],[],[],[5]", "[],[],[],[],[]")
   expect not is_read_with("[[],[],[6]", "[[],[1,1],[6]")
   expect is_read_with("[[],[],[6]", "[[],[1],[6]")
+}
+
+test "saved chalk has to be on strands of the net" {
+  expect is_read_with(`"chalk":[4]`, `"chalk":[0,6]`)
+  expect not is_read_with(`"chalk":[4]`, each(`"chalk":[4,99]`, `"chalk":[7]`, `"chalk":[-1]`))
+}
+
+// Whether a save is read that's on the first turn of a snare, whose strands have these ends.
+fn is_net_read(ties: [(End, End)]) -> Bool {
+  strands = json.encode(ties.map(((from, to)) => strand(from, to, 1, :odd)))
+  bites = json.encode(List.filled(ties.size, List<Int>()))
+  rolls = json.encode(List.filled(roll_count, 1))
+  turn = `"hand":[1,1,1],"turns_done":0,"bites_left":2,"rerolls_left":3`
+  game = "\"strands\":{strands},\"bites\":{bites},\"rolls\":{rolls},{turn}"
+  json.try_decode<Night>(`{"level":"snare","number":1,"game":{` + game + `}}`) is not none
+}
+
+test "a saved net has to hold the lion, and fit the board" {
+  tether = (End.lion, End.stake(0))
+  expect is_net_read([tether]) and is_net_read(List.filled(19, tether))
+  expect not is_net_read([]) and not is_net_read([(:lion, :knot(0))])
+  expect not is_net_read(List.filled(20, tether)) and not is_net_read([tether, (:lion, :lion)])
 }

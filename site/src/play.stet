@@ -106,7 +106,7 @@ pub fn choose_strand(strand: Int) {
     return
   }
 
-  if @tonight.game.bite(place, strand) {
+  if @tonight.bite(place, strand) {
     put_down()
     @last_bitten = strand
     @remark = :bitten(strand)
@@ -118,16 +118,16 @@ pub fn choose_strand(strand: Int) {
   }
 }
 
-pub fn clear_chalk() { @tonight.chalk = [] }
+pub fn clear_chalk() { @tonight.clear_chalk() }
 
 pub fn reroll() {
-  if settle.running or not @tonight.game.reroll() { return }
+  if settle.running or not @tonight.reroll() { return }
   sound.make(:rattle)
   settle()
 }
 
 pub fn end_turn() {
-  if settle.running or not @tonight.game.end_turn() { return }
+  if settle.running or not @tonight.end_turn() { return }
   if @status == :playing { sound.make(:rattle) }
   settle()
   notice_ending()

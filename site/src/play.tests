@@ -81,6 +81,8 @@ test "a saved game that breaks the rules gives way to a fresh one" {
       saved.replace("[5]", "[1]"),
       saved.replace("[],", ""),
       saved.replace("[null,2,6]", "[null,2,6,4,4]"),
+      saved.replace(`"chalk":[]`, `"chalk":[99]`),
+      saved.replace("stake", "knot"),
       "nonsense",
     ),
   )

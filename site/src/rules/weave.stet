@@ -45,6 +45,8 @@ spec fn circle_dice(level: Level, strands: [Strand], circle: Circle) -> Int {
 }
 
 pub fn weave(level: Level, number: NetNumber) -> List<Strand> {
+  claim result.size <= level.most_strands and every strand in result { strand.from != strand.to }
+
   // It holds the lion, and there's no quick way out.
   claim not frees_lion(result, [])
   claim cheapest_cut(result).dice >= 10
@@ -106,11 +108,13 @@ fn has_loose_knot(level: Level, strands: [Strand]) -> Bool {
 // On each side, the inner knot lines up with the stake, and an outer knot lies to either hand.
 fn draft(level: Level, edit rng: Rng) -> List<Strand> {
   claim circle_dice(level, result, 0) <= 3 * level.sides
+  claim every strand in result { strand.from != strand.to }
 
   staked = rng.sample(List.filled_by(level.sides, side => Int(side)), level.stakes)
   var ties = List<(End, End, Span)>()
   for side in 0..level.sides {
     invariant ties.count(tie => crosses(level, tie.0, tie.1, 0)) == side
+    invariant every tie in ties { tie.0 != tie.1 }
 
     inner = inner_knot(level, side)
     (left, right) = (outer_knot(level, side - 1), outer_knot(level, side))
