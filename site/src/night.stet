@@ -40,10 +40,19 @@ pub fn any_number() -> NetNumber { NetNumber(1 + Random.below(max_net_number)) }
 
 // The number settles the net, but the dice are always new.
 pub fn deal(level: Level, number: NetNumber) -> Night {
+  claim result.level == level and result.number == number
+  claim result.game.strands == weave(level, number)
+  claim last roll_all returned rolls and result.game == Game(result.game.strands, rolls)
+
   Night(level, number, Game(weave(level, number), roll_all()))
 }
 
-pub fn Night.retried(self) -> Night { Night(@level, @number, Game(@game.strands, roll_all())) }
+pub fn Night.retried(self) -> Night {
+  claim result.level == @level and result.number == @number
+  claim last roll_all returned rolls and result.game == Game(@game.strands, rolls)
+
+  Night(@level, @number, Game(@game.strands, roll_all()))
+}
 
 pub fn Night.bite(edit self, place: Int, strand: Int) -> Bool { @game.bite(place, strand) }
 pub fn Night.reroll(edit self) -> Bool { @game.reroll() }
@@ -57,4 +66,11 @@ pub fn Night.toggle_chalk(edit self, strand: Int) {
 
 pub fn Night.clear_chalk(edit self) { @chalk = [] }
 
-fn roll_all() -> Rolls { List.filled_by(roll_count, _ => Face(1 + Random.below(6))) }
+fn roll_all() -> Rolls {
+  // The dice are fair: each has a draw of its own among six numbers, which stand for the six faces.
+  claim before Random.below(choices) { choices == 6 }
+  claim Random.below.calls.size == result.size
+  claim every at in 0..result.size { Random.below.calls[at].result == result[at] - 1 }
+
+  List.filled_by(roll_count, _ => Face(1 + Random.below(6)))
+}

@@ -1,4 +1,6 @@
 import json
+import test_tabs { wait }
+import ./helpers { end_turn, hand, open_sample }
 import ./rules/net { End }
 import ./rules/samples { strand }
 
@@ -60,4 +62,35 @@ test "a saved net has to hold the lion, and fit the board" {
   expect is_net_read([tether]) and is_net_read(List.filled(19, tether))
   expect not is_net_read([]) and not is_net_read([(:lion, :knot(0))])
   expect not is_net_read(List.filled(20, tether)) and not is_net_read([tether, (:lion, :lion)])
+}
+
+test "every pair of faces comes up about as often as any other" {
+  var times = List.filled(36, 0)
+  for _ in 0..1800 {
+    rolls = roll_all()
+    for at in 0..38 by 2 { times[6 * (rolls[at] - 1) + rolls[at + 1] - 1] += 1 }
+  }
+
+  // Each is due 950 times, and this allows five standard deviations.
+  for count in times { expect 800 <= count <= 1100 }
+}
+
+test "the page shows all six faces, and a retry has new dice" with test_tabs {
+  tab = open_sample([])
+  var games = List<List<Int>>()
+  for _ in 0..4 {
+    var shown = List<Int>()
+    for _ in 0..10 {
+      shown += hand(tab)
+      end_turn(tab)
+    }
+
+    expect not games.has(shown)
+    games.push(shown)
+    tab.click("Retry this net")
+    wait(1s)
+  }
+
+  // The first game had the sample's dice, and the page rolled the others.
+  for face in 1..=6 { expect games[1..].any(dice => dice.has(face)) }
 }
