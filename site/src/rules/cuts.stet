@@ -6,7 +6,7 @@ pub spec fn printed_dice(strands: [Strand], cut: [Int]) -> Int {
   range_list(0, strands.size).sum(at => if cut.has(at) { strands[at].need.count } else { 0 })
 }
 
-spec fn price_of(prices: [u16], cut: [Int]) -> Int {
+pub spec fn price_of(prices: [u16], cut: [Int]) -> Int {
   range_list(0, prices.size).sum(at => if cut.has(at) { Int(prices[at]) } else { 0 })
 }
 
@@ -20,7 +20,16 @@ spec fn price_around(strands: [Strand], prices: [u16], region: Region) -> Int {
 // The positions of some strands that free the lion, and how many dice they come to.
 pub data Cut { strands: List<Int>, dice: Int }
 
-pub fn dice_on(strands: [Strand], cut: [Int]) -> Int { cut.sum(at => strands[at].need.count) }
+pub fn dice_on(strands: [Strand], cut: [Int]) -> Int {
+  claim result == printed_dice(strands, cut)
+
+  var total = 0
+  for at, strand in strands {
+    if cut.has(at) { total += strand.need.count }
+  }
+
+  total
+}
 
 pub fn cheapest_cut(strands: [Strand]) -> Cut {
   claim frees_lion(strands, result.strands)

@@ -105,3 +105,16 @@ pub proof fn no_way_out(strands: [Strand], cut: [Int], region: Region, path: [En
     prove every step in 0..path.size { is_inside(path[step], region) }
   }
 }
+
+pub proof fn more_cuts_free_him_too(strands: [Strand], cut: [Int], larger: [Int]) {
+  require frees_lion(strands, cut)
+  require every at in 0..strands.size {
+    if cut.has(at) { larger.has(at) }
+  }
+
+  claim frees_lion(strands, larger)
+
+  prove every path: [End] {
+    if is_tether(strands, larger, path) { is_tether(strands, cut, path) }
+  }
+}

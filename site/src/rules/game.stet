@@ -90,7 +90,26 @@ pub fn Game.new(take strands: List<Strand>, take rolls: Rolls) -> Game {
 }
 
 pub fn Game.dice_missing(self, strand: Int) -> Int {
+  claim 0 <= result <= 3
+
   @strands[strand].need.count - @bites[strand].size
+}
+
+// The slots that are still empty on a cut's strands.
+pub spec fn empty_slots(game: Game, cut: [Int]) -> Int {
+  range_list(0, game.strands.size)
+    .sum(at => if cut.has(at) { game.strands[at].need.count - game.bites[at].size } else { 0 })
+}
+
+pub fn Game.dice_missing_from(self, cut: [Int]) -> Int {
+  claim result == empty_slots(self, cut)
+
+  var total = 0
+  for at in 0..@strands.size {
+    if cut.has(at) { total += @dice_missing(at) }
+  }
+
+  total
 }
 
 pub fn Game.is_broken(self, strand: Int) -> Bool {
@@ -111,6 +130,8 @@ pub fn Game.broken(self) -> List<Int> {
 }
 
 pub fn Game.status(self) -> Status {
+  claim terminates
+  claim never panics
   claim (result == :freed) == frees_lion(@strands, @broken())
   claim if result != :freed { (result == :caught) == (@turns_done == 10) }
 

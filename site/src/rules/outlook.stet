@@ -1,11 +1,19 @@
 // How things stand in a game that's under way.
 import ./cuts { Cut, cheapest_at_prices }
-import ./freedom { find_hold }
-import ./game { Game, bites_per_turn, turn_count }
+import ./freedom { find_hold, frees_lion }
+import ./game { Game, bites_per_turn, empty_slots, turn_count }
 import ./net { End, Region, Strand, is_inside, with_knot }
 
 // The cut that's missing the fewest dice, given the bites so far.
 pub fn nearest_cut(game: Game) -> Cut {
+  claim never panics
+  claim frees_lion(game.strands, result.strands)
+  claim every at in result.strands { 0 <= at < game.strands.size }
+  claim result.dice == empty_slots(game, result.strands)
+  claim every other: List<Int> {
+    if frees_lion(game.strands, other) { result.dice <= empty_slots(game, other) }
+  }
+
   missing = List.filled_by(game.strands.size, at => u16(game.dice_missing(at)))
   cheapest_at_prices(game.strands, missing)
 }

@@ -18,6 +18,11 @@ test "a strand that broke for nothing isn't part of your cut" {
   expect verdict.yours == Cut { strands: [2, 4, 6], dice: 4 } and verdict.stars() == 3
 }
 
+test "when the last bite completes two cuts, yours is the cheaper" {
+  verdict = judge(after_bites([(3, 5), (3, 5), (3, 5), (6, 2), (1, 4), (5, 6), (4, 6)]))
+  expect verdict.yours == Cut { strands: [2, 4, 6], dice: 4 } and verdict.stars() == 3
+}
+
 test "a dearer cut earns fewer stars" {
   beside_lion = judge(after_bites([(1, 0), (2, 0), (3, 0), (1, 1), (1, 1), (1, 1)]))
   expect beside_lion.yours == Cut { strands: [0, 1], dice: 6 } and beside_lion.stars() == 2
