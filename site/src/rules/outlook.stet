@@ -1,6 +1,6 @@
 // How things stand in a game that's under way.
 import ./cuts { Cut, cheapest_at_prices }
-import ./freedom { find_hold, frees_lion }
+import ./freedom { find_hold, frees_lion, is_tether, no_way_out }
 import ./game { Game, bites_per_turn, empty_slots, turn_count }
 import ./net { End, Region, Strand, is_inside, with_knot }
 
@@ -28,17 +28,40 @@ pub data Plan { dice_missing: Int, leak: List<Int> }
 
 // What would come of biting through all the chalked strands.
 pub fn weigh_plan(game: Game, chalked: [Int]) -> Plan {
+  spec gone = game.broken() + chalked
+  claim result.dice_missing == empty_slots(game, chalked)
+
+  // It shows no leak exactly when the plan would free him.
+  claim result.leak.is_empty() == frees_lion(game.strands, gone)
+  claim every at in result.leak { 0 <= at < game.strands.size and not gone.has(at) }
+
   cut = game.broken() + chalked
   leak: List<Int> = match find_hold(game.strands, cut) {
-    :tethered(path) =>
-      positions(game).filter(at => not cut.has(at) and is_on_path(game.strands[at], path))
-    :loose(_) => []
+    :tethered(path) => strands_along(game.strands, cut, path)
+    :loose(region) => {
+      prove every path: [End] { not is_tether(game.strands, cut, path) } by {
+        no_way_out(game.strands, cut, region, path)
+      }
+
+      []
+    }
   }
 
-  Plan {
-    dice_missing: positions(game).filter(at => cut.has(at)).sum(at => game.dice_missing(at)),
-    leak,
+  Plan { dice_missing: game.dice_missing_from(chalked), leak }
+}
+
+// The unbroken strands of a tether.
+fn strands_along(strands: [Strand], cut: [Int], path: [End]) -> List<Int> {
+  proved require is_tether(strands, cut, path)
+  claim not result.is_empty()
+  claim every at in result { 0 <= at < strands.size and not cut.has(at) }
+
+  var found = List<Int>()
+  for at, strand in strands {
+    if not cut.has(at) and is_on_path(strand, path) { found.push(at) }
   }
+
+  found
 }
 
 fn is_on_path(strand: Strand, path: [End]) -> Bool {
