@@ -2,7 +2,7 @@ import codec
 import json
 import sha256
 import test_tabs { css, open_tab }
-import ./helpers { end_turn }
+import ./helpers { end_turn, open_sample }
 import ./night { Night }
 import ./rules/need { Pattern }
 import ./rules/net { End }
@@ -73,6 +73,13 @@ test "a friend who follows a shared link gets the same net, from its first turn"
   friend = open_tab("/?{query}", browser: "friend")
   expect friend.texts(css(".need")) == mine.texts(css(".need"))
     and friend.is_visible("Turn 1 of 10")
+}
+
+test "following a link replaces the tab's game" with test_tabs {
+  tab = open_sample([])
+  end_turn(tab)
+  tab.visit("/?net=great-5")
+  expect tab.is_visible("Turn 1 of 10") and tab.count(css(".stake")) == 5
 }
 
 test "a reload doesn't follow the link again" with test_tabs {

@@ -70,6 +70,13 @@ test "a reload takes back nothing" {
   expect hand(tab) == [0, 3, 5] and dice_on(tab, 6) == [5] and tab.is_visible("Reroll (2 left)")
 }
 
+test "a reload doesn't change the dice to come" {
+  tab = open_sample([5, 2, 6, 1, 3, 5])
+  tab.reload()
+  tab.click("End turn")
+  expect hand(tab) == [1, 3, 5]
+}
+
 test "a saved game that breaks the rules gives way to a fresh one" {
   tab = open_sample([5, 2, 6])
   bite(tab, 0, 6)

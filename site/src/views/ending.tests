@@ -73,6 +73,11 @@ test "the next net is a fresh one" {
   tab = win_at_the_stakes()
   tab.click("Next net")
   expect tab.count(css(".tag")) > 7 and tab.is_visible("Turn 1 of 10")
+  needs = tab.texts(css(".need"))
+  wait(1s)
+  for _ in 0..10 { end_turn(tab) }
+  tab.click("Next net")
+  expect tab.texts(css(".need")) != needs and tab.count(css(".stake")) == 3
 }
 
 test "a cheapest cut of your own earns three stars, and is shown first" {

@@ -1,4 +1,4 @@
-import test_tabs { css }
+import test_tabs { css, wait }
 import ../helpers { bite, dice_on, die, end_turn, open_sample, tag }
 
 with test_tabs
@@ -11,6 +11,31 @@ test "a new net has the size that was chosen, and nothing left of the old game" 
   tab.click("New net")
   tab.click(css("#level-great"))
   expect tab.count(css(".stake")) == 5 and tab.count(css(".filled, .chalked, .fits")) == 0
+}
+
+test "choosing the same size again gives another net" {
+  tab = open_sample([])
+  tab.click("New net")
+  tab.click(css("#level-snare"))
+  needs = tab.texts(css(".need"))
+  tab.click("New net")
+  tab.click(css("#level-snare"))
+  expect tab.texts(css(".need")) != needs
+}
+
+test "the record counts a retry, but not a game that was given up" {
+  tab = open_sample([])
+  for _ in 0..2 {
+    for _ in 0..10 { end_turn(tab) }
+    tab.click("Retry this net")
+    wait(1s)
+  }
+
+  end_turn(tab)
+  tab.click("New net")
+  tab.click(css("#level-snare"))
+  tab.click("New net")
+  expect tab.is_visible("Freed 0 of 2, 0 with three stars")
 }
 
 test "the picker warns of a game under way, and backing out keeps it" {
