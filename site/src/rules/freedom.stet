@@ -113,8 +113,4 @@ pub proof fn more_cuts_free_him_too(strands: [Strand], cut: [Int], larger: [Int]
   }
 
   claim frees_lion(strands, larger)
-
-  prove every path: [End] {
-    if is_tether(strands, larger, path) { is_tether(strands, cut, path) }
-  }
 }
