@@ -20,22 +20,42 @@ By keyboard, 1, 2 and 3 pick up a die, Tab and Enter place it, R rerolls and N e
 
 ## The rules that it keeps
 
-These are proved of the code in site/src/rules, for every net and every roll. Most are claims about calls that return, so they don't rule out a panic.
+### Proved
+
+These hold for every net and every roll. The files are in site/src/rules, except for site/src/night.stet.
 
 - The lion is free exactly when no unbroken path joins him to a stake. (freedom.stet, game.stet)
-- Placed dice never move. No move takes a die off a strand or changes the net, and a bite moves just one die from the hand to the chosen strand. (game.stet)
-- The cheapest cut frees the lion, its total is the sum of its strands' printed counts, and no cut that frees him has a smaller total. The cut that it's compared with would free him too. (cuts.stet, verdict.stet)
+- Placed dice never move. A game starts on the net that it's given, no move takes a die off a strand or changes the net, and a bite moves just one die from the hand to the chosen strand. (game.stet)
 - A strand is broken exactly when its dice meet its need. It takes any die that could help to finish it, and no bite can leave it impossible to finish. (need.stet, game.stet)
-- A turn has at most two bites, and a game at most three rerolls. The game is lost when the tenth turn ends with the lion still held, and no move changes a game that's over. (game.stet)
+- A turn has at most two bites, and a game at most three rerolls. Only a new turn gives back bites. The game is lost when the tenth turn ends with the lion still held, and no move changes a game that's over. (game.stet)
+- The dice are fair. A new game or a retry draws all its rolls afresh, each by itself among six faces. Each throw has three rolls that no other throw uses. (night.stet, game.stet)
+- The cheapest cut frees the lion, its total is the sum of its strands' printed counts, and no cut that frees him has a smaller total. (cuts.stet, verdict.stet)
+- The cut that it's compared with would free him too, and is totaled in the same way. A winner's is the cheapest among the broken strands. A loser's shortfall is the empty slots on theirs, and no cut has fewer. (verdict.stet)
+- Every win earns the stars that "Score" gives above, and nothing else earns any. (verdict.stet)
+- A plan has a red path exactly when it wouldn't free the lion, and what it lacks is the empty slots on its strands. (outlook.stet)
+- A fresh net holds the lion, and its cheapest cut takes 10 to 17 dice, which is fewer than any of the three plain circles. (weave.stet)
+- No move panics, and nor does the closing comparison. (game.stet, verdict.stet)
 
-These are only tested.
+### Where the proofs stop
+
+- They don't cover play.stet or the views, which turn clicks into moves and draw the answers.
+- Apart from the last, they're about calls that return. A fresh net is drafted again until it passes a check, which runs on every call. That some draft passes is only tested.
+- The dice are as fair as Stet's `Random.below`, which is assumed to be.
+
+### Checked at run time
+
+A saved game is checked against the claims of `Game` and `Night` as it's read, and gives way to a fresh one if it breaks any. Its hand has to be what's left of its latest throw, its bites have to fit their strands and its turns, its net has to hold the lion and be no larger than its size allows, and its chalk has to be on that net.
+
+That doesn't stop cheating. A save has the dice to come in it, and its net isn't compared with the one that its number names.
+
+### Only tested
 
 - All that the page draws and says, and how clicks, drags and keys become moves.
-- Which cut counts as yours, its total and its stars.
-- The red path and the totals of a plan, and which strands are slack.
-- That a fresh net has several stakes, and can be cut within the twenty bites. A bot that always sees the quickest cut wins about nine in ten of the largest nets.
+- That the red path's strands join the lion to a stake, and which strands are slack. Both are tried on random tangles.
+- That a link opens the net that it always has. link.tests has digests of 150 of the first release's nets.
+- That a fresh net has several stakes, and can be won with real rolls. A bot that always sees the quickest cut wins about nine in ten of the largest nets.
 - That tags don't overlap and ropes don't cross. The layout tries up to 200 arrangements, and would use the last if none were clear.
-- Saving, the record and links. Nothing checks what the sounds are like.
+- Saving and the record. Nothing checks what the sounds are like.
 
 ## Choices that the brief left open
 
@@ -43,7 +63,7 @@ These are only tested.
 - A strand takes its dice in any order. A run doesn't wrap from 6 to 1.
 - The cheapest cut is never one of the three plain circles: beside the lion, between the rings or at the stakes.
 - Each tab has its own game, which survives a reload with the same dice to come. Following a link replaces that tab's game.
-- A link or a retry gives the same net with new dice. A link holds only a size and a number, so a change to weave.stet changes the net that an old link opens.
+- A link or a retry gives the same net with new dice. A link holds only a size and a number, so weave.stet has to go on making the same net from them.
 - The record counts finished games, including retries, and not those that were given up.
 
 ## The code
@@ -52,6 +72,7 @@ These are only tested.
 |-|-|
 | rules/ | The rules, the making of nets and the search for cuts, with no vars or views |
 | board/ | Where knots and tags lie |
+| night.stet | Dealing a game, and what a tab saves |
 | play.stet | The game on the table, and the moves that the views call |
 | views/ | The markup, each file with its own styles |
 
