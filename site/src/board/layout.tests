@@ -29,6 +29,13 @@ fn faults(level: Level, number: NetNumber, shape: Shape) -> List<Text> {
       found.push("tag {at} hides a knot")
     }
 
+    for passing in 0..strands.size {
+      line = layout.rope(strands, passing)
+      if passing != at and is_within(rope.tag.nearest_on(line.from, line.to), rope.tag, size) {
+        found.push("tag {at} lies on rope {passing}")
+      }
+    }
+
     for earlier in 0..at {
       other = layout.rope(strands, earlier)
       if is_within(rope.tag, other.tag, size + tag_size(strands[earlier].need.count)) {
@@ -53,4 +60,9 @@ test "tags have room, and ropes never cross" {
 test "nets that once came out crowded on a phone have room" {
   for number in [667, 2394] { expect faults(:net, number, :tall) == [] }
   for number in [867, 2275, 2978] { expect faults(:great, number, :tall) == [] }
+}
+
+test "nets that once used up all their tries on a phone have room" {
+  set_time_limit(2m)
+  expect faults(:great, each(3589, 14_032, 37_496), :tall) == []
 }
