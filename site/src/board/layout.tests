@@ -14,9 +14,9 @@ fn is_within(point: Point, center: Point, size: Point) -> Bool {
 }
 
 // Whatever would make the picture hard to read, or suggest a net other than the real one.
-fn faults(level: Level, number: NetNumber, shape: Shape) -> List<Text> {
+fn faults_with_seed(level: Level, number: NetNumber, shape: Shape, seed: Int) -> List<Text> {
   strands = weave(level, number)
-  layout = Layout(strands, level.sides, shape, number)
+  layout = Layout(strands, level.sides, shape, seed)
   board = Point(shape.width, shape.height)
   var found = List<Text>()
   for at, strand in strands {
@@ -51,6 +51,11 @@ fn faults(level: Level, number: NetNumber, shape: Shape) -> List<Text> {
   found
 }
 
+// The page seeds a layout with its net's number.
+fn faults(level: Level, number: NetNumber, shape: Shape) -> List<Text> {
+  faults_with_seed(level, number, shape, number)
+}
+
 test "tags have room, and ropes never cross" {
   set_time_limit(2m)
   (level, shape) = (each(Level.snare, Level.net, Level.great), each(Shape.wide, Shape.tall))
@@ -65,4 +70,18 @@ test "nets that once came out crowded on a phone have room" {
 test "nets that once used up all their tries on a phone have room" {
   set_time_limit(2m)
   expect faults(:great, each(3589, 14_032, 37_496), :tall) == []
+}
+
+test "any net is drawn clearly on either board" (level: Level, number: NetNumber, shape: Shape) {
+  set_time_limit(2m)
+  expect faults(level, number, shape) == []
+}
+
+// A drawn number is seldom one of the hard ones, so this takes the hardest of 60,000 King's nets,
+// and draws the luck that they're laid out with.
+test "the most crowded nets don't depend on a lucky seed" (seed: Int) {
+  set_time_limit(2m)
+  for number in [3589, 11_581, 14_032, 37_496, 42_708] {
+    expect faults_with_seed(:great, NetNumber(number), :tall, seed) == []
+  }
 }
