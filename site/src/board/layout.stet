@@ -16,7 +16,9 @@ pub const noose_radius = 92.0
 
 const margin = 34.0
 const gap = 8.0
-const max_rounds = 60
+const shake_span = 120.0
+const max_rounds = 90
+const even_tries = 8
 const max_tries = 200
 
 pub fn tag_size(count: Count) -> Point { Point(max(62.0, 16.0 + 34.0 * F64(count)), 68.0) }
@@ -39,16 +41,24 @@ fn index_of(end: End) -> Int {
   }
 }
 
-// Nudging sometimes tangles a crowded net. Then it's spread out again at another angle.
+// Nudging sometimes tangles a crowded net. Then it's spread out again at another angle. A few nets
+// jam at every angle, so after the first tries the web is shaken out of true as well.
 pub fn Layout.new(strands: [Strand], sides: Int, shape: Shape, seed: Int) -> Layout {
   var rng = random.new(seed)
   var tries = 0
   loop {
     places = even_web(sides, shape, edit rng)
     var layout = Layout { shape, places, shares: List.filled(strands.size, 0.5) }
+    if tries >= even_tries { layout.shake(strands, edit rng) }
     has_room = layout.settle(strands)
     tries += 1
     if (has_room and not layout.is_tangled(strands)) or tries == max_tries { return layout }
+  }
+}
+
+fn Layout.shake(edit self, strands: [Strand], edit rng: Rng) {
+  for end in net.ends_of(strands) {
+    @move_end(end, Point(rng.float() - 0.5, rng.float() - 0.5) * shake_span)
   }
 }
 
@@ -131,12 +141,15 @@ fn Layout.make_room(edit self, strands: [Strand], ends: [End], at: Int) -> F64 {
   for other, strand in strands {
     if other == at { continue }
     rope = @rope(strands, other)
-    away = escape(tag, rope.tag, reach + tag_size(strand.need.count) / 2.0)
-      + escape(tag, tag.nearest_on(rope.from, rope.to), reach) * 0.5
+    off_tag = escape(tag, rope.tag, reach + tag_size(strand.need.count) / 2.0)
+    off_rope = escape(tag, tag.nearest_on(rope.from, rope.to), reach) * 0.5
+
+    // The two steps can cancel out, so each counts by itself.
+    crowding = max(crowding, max(off_tag.length(), off_rope.length()))
+    away = off_tag + off_rope
     if away == Point {} { continue }
     @move_tag(strands, other, away * -0.5)
     step += away
-    crowding = max(crowding, away.length())
   }
 
   @move_tag(strands, at, step * 0.5)

@@ -77,11 +77,15 @@ test "any net is drawn clearly on either board" (level: Level, number: NetNumber
   expect faults(level, number, shape) == []
 }
 
-// A drawn number is seldom one of the hard ones, so this takes the hardest of 60,000 King's nets,
-// and draws the luck that they're laid out with.
-test "the most crowded nets don't depend on a lucky seed" (seed: Int) {
+// A drawn number is seldom a hard one, so these are some of the hardest among 60,000 King's nets.
+const crowded_nets: List<NetNumber> = [3589, 11_581, 14_032, 37_496, 42_708]
+type CrowdedChoice = Int where 0 <= it < 5
+
+test "the most crowded nets don't depend on a lucky seed" (choice: CrowdedChoice, seed: Int) {
   set_time_limit(2m)
-  for number in [3589, 11_581, 14_032, 37_496, 42_708] {
-    expect faults_with_seed(:great, NetNumber(number), :tall, seed) == []
-  }
+  expect faults_with_seed(:great, crowded_nets[choice], :tall, seed) == []
+}
+
+test "two tags aren't left overlapping because the steps that would part them cancel out" {
+  expect faults_with_seed(:great, 3589, :tall, 4095) == []
 }
