@@ -36,6 +36,12 @@ test "bites change which cut is nearest, but not which is cheapest" {
   expect verdict.cheapest == Cut { strands: [2, 4, 6], dice: 4 } and verdict.stars() == 0
 }
 
+test "a loser who was just as near to two cuts is shown the cheaper" {
+  // Only strand 6 is left, whether he's cut out at 2 and 4, or at 0, 3 and 4.
+  verdict = judge(after_bites([(1, 0), (2, 0), (3, 0), (2, 3), (2, 3), (6, 2), (1, 4)]))
+  expect verdict.yours == Cut { strands: [2, 4, 6], dice: 4 } and verdict.dice_short == 2
+}
+
 test "in whole games, only a win earns stars, and nobody beats the cheapest cut" {
   set_time_limit(2m)
   for number in 1..=25 {
