@@ -37,6 +37,13 @@ pub fn judge(game: Game) -> Verdict {
     if frees_lion(game.strands, other) { result.dice_short <= empty_slots(game, other) }
   }
 
+  // Win or lose, nobody is charged for a dearer cut than another that was just as near.
+  claim every other: List<Int> {
+    if frees_lion(game.strands, other) and empty_slots(game, other) == result.dice_short {
+      result.yours.dice <= printed_dice(game.strands, other)
+    }
+  }
+
   // Every win earns a star, and nothing else does. No winner is told that they fell short, and
   // nobody that they beat the cheapest cut.
   claim (result.stars() > 0) == (game.status() == :freed)
