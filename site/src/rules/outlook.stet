@@ -1,10 +1,18 @@
 // How things stand in a game that's under way.
-import ./cuts { Cut, cheapest_at_prices }
+import ./cuts { Cut, cheapest_at_prices, price_of, printed_dice }
 import ./freedom { find_hold, frees_lion, is_tether, no_way_out }
 import ./game { Game, bites_per_turn, empty_slots, turn_count }
 import ./net { End, Region, Strand, is_inside, with_knot }
 
-// The cut that's missing the fewest dice, given the bites so far.
+// An empty slot outweighs all the dice that a game could place, so those only break ties.
+const empty_slot_price = 32
+
+spec fn filled_slots(game: Game, cut: [Int]) -> Int {
+  range_list(0, game.strands.size).sum(at => if cut.has(at) { game.bites[at].size } else { 0 })
+}
+
+// The cut that's missing the fewest dice, given the bites so far. Of several, it's the one with the
+// lowest printed count, so a strand that broke for nothing isn't part of it.
 pub fn nearest_cut(game: Game) -> Cut {
   claim never panics
   claim frees_lion(game.strands, result.strands)
@@ -14,8 +22,33 @@ pub fn nearest_cut(game: Game) -> Cut {
     if frees_lion(game.strands, other) { result.dice <= empty_slots(game, other) }
   }
 
-  missing = List.filled_by(game.strands.size, at => u16(game.dice_missing(at)))
-  cheapest_at_prices(game.strands, missing)
+  claim every other: List<Int> {
+    if frees_lion(game.strands, other) and empty_slots(game, other) == result.dice {
+      printed_dice(game.strands, result.strands) <= printed_dice(game.strands, other)
+    }
+  }
+
+  prices = List.filled_by(game.strands.size, at => {
+    u16(empty_slot_price * game.dice_missing(at) + game.bites[at].size)
+  })
+
+  prove every cut: List<Int> {
+    price_of(prices, cut) == empty_slot_price * empty_slots(game, cut) + filled_slots(game, cut)
+  }
+
+  prove every cut: List<Int> {
+    printed_dice(game.strands, cut) == empty_slots(game, cut) + filled_slots(game, cut)
+  }
+
+  prove range_list(0, game.bites.size).sum(at => game.bites[at].size)
+    == game.bites.sum(dice => dice.size)
+  prove every cut: List<Int> {
+    filled_slots(game, cut) <= range_list(0, game.bites.size).sum(at => game.bites[at].size)
+  }
+
+  prove every cut: List<Int> { 0 <= filled_slots(game, cut) < empty_slot_price }
+  strands = cheapest_at_prices(game.strands, prices).strands
+  Cut { dice: game.dice_missing_from(strands), strands }
 }
 
 pub fn bites_to_come(game: Game) -> Int {

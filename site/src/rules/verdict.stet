@@ -1,5 +1,5 @@
 // The closing comparison.
-import ./cuts { Cut, cheapest_at_prices, cheapest_cut, price_of, printed_dice }
+import ./cuts { Cut, cheapest_cut, printed_dice }
 import ./freedom { frees_lion, more_cuts_free_him_too }
 import ./game { Game, empty_slots }
 import ./need { is_met }
@@ -50,8 +50,14 @@ pub fn judge(game: Game) -> Verdict {
   claim (result.dice_short == 0) == (game.status() == :freed)
   claim result.yours.dice >= result.cheapest.dice
 
-  strands = if game.status() == :freed { winning_cut(game) } else { nearest_cut(game).strands }
-  prove (empty_slots(game, strands) == 0) == is_bitten_through(game, strands)
+  strands = nearest_cut(game).strands
+  prove every cut: List<Int> {
+    (empty_slots(game, cut) == 0) == is_bitten_through(game, cut)
+  } by {
+    full_is_bitten_through(game, cut)
+  }
+
+  prove is_bitten_through(game, game.broken())
   prove if is_bitten_through(game, strands) { frees_lion(game.strands, game.broken()) } by {
     more_cuts_free_him_too(game.strands, strands, game.broken())
   }
@@ -63,38 +69,21 @@ pub fn judge(game: Game) -> Verdict {
   }
 }
 
-// This is dearer than all the strands that a game's bites could break.
-const out_of_reach = 10_000
+proof fn full_is_bitten_through(game: Game, cut: [Int]) {
+  claim (empty_slots(game, cut) == 0) == is_bitten_through(game, cut)
 
-// This is the cheapest cut among the broken strands, so one that broke for nothing isn't counted.
-fn winning_cut(game: Game) -> List<Int> {
-  proved require frees_lion(game.strands, game.broken())
-  claim frees_lion(game.strands, result) and is_bitten_through(game, result)
-  claim every at in result { 0 <= at < game.strands.size }
-  claim every other: List<Int> {
-    if frees_lion(game.strands, other) and is_bitten_through(game, other) {
-      printed_dice(game.strands, result) <= printed_dice(game.strands, other)
+  prove (empty_slots(game, cut) == 0) == every at in 0..game.strands.size {
+    if cut.has(at) { game.bites[at].size == game.strands[at].need.count }
+  }
+
+  prove every at in 0..game.strands.size {
+    (game.bites[at].size == game.strands[at].need.count)
+      == is_met(game.strands[at].need, game.bites[at])
+  } by {
+    if game.bites[at].size == game.strands[at].need.count {
+      need.full_sets_meet_the_need(game.strands[at].need, game.bites[at])
     }
   }
-
-  prices = List.filled_by(game.strands.size, at => {
-    if game.is_broken(at) { u16(game.strands[at].need.count) } else { out_of_reach }
-  })
-
-  prove every cut: List<Int> {
-    if is_bitten_through(game, cut) { price_of(prices, cut) == printed_dice(game.strands, cut) }
-  }
-
-  prove every cut: List<Int> {
-    if not is_bitten_through(game, cut) { price_of(prices, cut) >= out_of_reach }
-  }
-
-  prove price_of(prices, game.broken())
-    <= range_list(0, game.bites.size).sum(at => game.bites[at].size)
-  prove range_list(0, game.bites.size).sum(at => game.bites[at].size)
-    == game.bites.sum(dice => dice.size)
-  prove price_of(prices, game.broken()) < out_of_reach
-  cheapest_at_prices(game.strands, prices).strands
 }
 
 pub fn Verdict.extra_dice(self) -> Int { @yours.dice - @cheapest.dice }
