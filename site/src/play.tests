@@ -1,4 +1,4 @@
-import test_tabs { css, wait }
+import test_tabs { BrowserTab, css, wait }
 import ./helpers { advice, bite, dice_on, die, hand, open_sample, tag }
 
 with test_tabs
@@ -75,6 +75,21 @@ test "a reload doesn't change the dice to come" {
   tab.reload()
   tab.click("End turn")
   expect hand(tab) == [1, 3, 5]
+}
+
+// After Back, a browser may wake the page as it was left, though a later visit in the same tab has
+// played on and saved.
+fn go_back_after(tab: BrowserTab, later_visit: BrowserTab) {
+  tab.hide()
+  tab.store(:tab, storage_key, later_visit.stored(:tab, storage_key), is_heard: false)
+  tab.show()
+}
+
+test "going back to an earlier visit doesn't return a placed die to the hand" {
+  (tab, later_visit) = (open_sample([5, 2, 6]), open_sample([5, 2, 6]))
+  bite(later_visit, 0, 6)
+  go_back_after(tab, later_visit)
+  expect hand(tab) == [0, 2, 6] and dice_on(tab, 6) == [5]
 }
 
 test "a saved game that breaks the rules gives way to a fresh one" {
