@@ -1,5 +1,7 @@
 import test_tabs { BrowserTab, css, wait }
 import ./helpers { advice, bite, dice_on, die, hand, open_sample, tag }
+import ./rules/need { Face }
+import ./rules/samples { sample_game }
 
 with test_tabs
 
@@ -79,17 +81,59 @@ test "a reload doesn't change the dice to come" {
 
 // After Back, a browser may wake the page as it was left, though a later visit in the same tab has
 // played on and saved.
-fn go_back_after(tab: BrowserTab, later_visit: BrowserTab) {
+fn go_back(tab: BrowserTab, later_save: Str?) {
   tab.hide()
-  tab.store(:tab, storage_key, later_visit.stored(:tab, storage_key), is_heard: false)
+  tab.store(:tab, storage_key, later_save, is_heard: false)
   tab.show()
 }
 
 test "going back to an earlier visit doesn't return a placed die to the hand" {
   (tab, later_visit) = (open_sample([5, 2, 6]), open_sample([5, 2, 6]))
   bite(later_visit, 0, 6)
-  go_back_after(tab, later_visit)
+  go_back(tab, later_visit.stored(:tab, storage_key))
   expect hand(tab) == [0, 2, 6] and dice_on(tab, 6) == [5]
+}
+
+type Place = Int where 0 <= it < 3
+type SampleStrand = Int where 0 <= it < 7
+type Move = bite(Place, SampleStrand) | reroll | end_turn
+type Step = here(Move) | in_later_visit(Move) | reload | look_away
+type Steps = List<Step> where it.size <= 6
+
+fn make_move(edit night: Night, move: Move) -> Bool {
+  match move {
+    :bite(place, strand) => night.bite(place, strand)
+    :reroll => night.reroll()
+    :end_turn => night.end_turn()
+  }
+}
+
+test "however a tab is left and returned to, it shows every move made in it" (steps: Steps) {
+  set_time_limit(2m)
+  rolls: List<Face> = [5, 2, 6, 1, 3, 5, 4, 6, 2]
+  tab = open_sample(rolls)
+  var latest = Night(:snare, 1, sample_game(rolls))
+  for step in steps {
+    match step {
+      :here(move) => {
+        if not make_move(edit latest, move) { continue }
+        match move {
+          :bite(place, strand) => bite(tab, place, strand)
+          :reroll => tab.click(css("#reroll"))
+          :end_turn => tab.click(css("#end-turn"))
+        }
+      }
+      :in_later_visit(move) => if make_move(edit latest, move) { go_back(tab, json.encode(latest)) }
+      :reload => tab.reload()
+      :look_away => go_back(tab, tab.stored(:tab, storage_key))
+    }
+
+    wait(600ms)
+    for at, dice in latest.game.bites { expect dice_on(tab, at) == dice.map(face => Int(face)) }
+    expect tab.is_visible("Turn {latest.game.turns_done + 1} of 10")
+    if latest.game.status() != :playing { return }
+    expect tab.is_visible("Reroll ({latest.game.rerolls_left} left)")
+  }
 }
 
 test "a saved game that breaks the rules gives way to a fresh one" {
