@@ -71,6 +71,17 @@ task save {
   _ = Storage.set(:tab, storage_key, json.encode(@tonight))
 }
 
+// Back can wake this page as it was left, after a later visit in the same tab has played on. Only
+// a save that changed while it was hidden is taken up, since one that failed here is out of date.
+task catch_up {
+  loop {
+    last_seen = Storage.get(:tab, storage_key)
+    await Window.wait_for(["visibilitychange"])
+    if not Window.is_visible() or Storage.get(:tab, storage_key) == last_seen { continue }
+    if resume() is some(later) and later != @tonight { put_on_table(later) }
+  }
+}
+
 // style.css rearranges the page at the same point.
 fn shape_for_window() -> Shape {
   if Window.matches_media("(orientation: portrait)") { :tall } else { :wide }
@@ -154,11 +165,15 @@ pub action settle() {
 }
 
 pub fn start(take next: Night) {
+  put_on_table(next)
+  Window.focus("die-0")
+}
+
+fn put_on_table(take next: Night) {
   @tonight = next
   @last_bitten = none
   @shown = :cheapest
   settle()
-  Window.focus("die-0")
 }
 
 pub fn show(side: Comparison) { @shown = side }

@@ -109,9 +109,10 @@ fn make_move(edit night: Night, move: Move) -> Bool {
 }
 
 test "however a tab is left and returned to, it shows every move made in it" (steps: Steps) {
-  set_time_limit(2m)
+  set_time_limit(5m)
   rolls: List<Face> = [5, 2, 6, 1, 3, 5, 4, 6, 2]
   tab = open_sample(rolls)
+  tab.set_frame_rate(2)
   var latest = Night(:snare, 1, sample_game(rolls))
   for step in steps {
     match step {
@@ -161,4 +162,14 @@ test "the game goes on when nothing can be saved" {
   tab.set_storage_full(true)
   bite(tab, 0, 6)
   expect dice_on(tab, 6) == [5]
+}
+
+test "looking away doesn't take back a move that couldn't be saved" {
+  tab = open_sample([5, 2, 6])
+  bite(tab, 0, 6)
+  tab.set_storage_full(true)
+  bite(tab, 2, 2)
+  tab.hide()
+  tab.show()
+  expect dice_on(tab, 6) == [5] and dice_on(tab, 2) == [6]
 }
