@@ -47,6 +47,13 @@ test "the picker warns of a game under way, and backing out keeps it" {
   expect dice_on(tab, 6) == [5]
 }
 
+test "the picker warns before it wipes a plan that has no bites on it yet" {
+  tab = open_sample([])
+  for strand in [2, 4, 6] { tab.click(tag(strand)) }
+  tab.click("New net")
+  expect tab.is_visible("This gives up the game that you're playing.")
+}
+
 test "games that are played side by side in two tabs each count once" {
   (winner, loser) = (open_sample([6, 1, 1, 5, 4]), open_sample([]))
   bite(winner, 0, 2)
