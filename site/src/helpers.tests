@@ -4,6 +4,10 @@ import ./night { Night }
 import ./rules/need { Face }
 import ./rules/samples { sample_game }
 
+// For tests that draw a place in the hand, or a strand of the sample net.
+pub type Place = Int where 0 <= it < 3
+pub type SampleStrand = Int where 0 <= it < 7
+
 // Opens the page on the net in rules/samples.tests, with dice that come up as given.
 pub fn open_sample(rolls: [Face]) -> BrowserTab {
   tab = open_blank_tab()

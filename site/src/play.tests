@@ -1,5 +1,5 @@
 import test_tabs { BrowserTab, css, wait }
-import ./helpers { advice, bite, dice_on, die, hand, open_sample, tag }
+import ./helpers { Place, SampleStrand, advice, bite, dice_on, die, hand, open_sample, tag }
 import ./rules/need { Face }
 import ./rules/samples { sample_game }
 
@@ -94,8 +94,6 @@ test "going back to an earlier visit doesn't return a placed die to the hand" {
   expect hand(tab) == [0, 2, 6] and dice_on(tab, 6) == [5]
 }
 
-type Place = Int where 0 <= it < 3
-type SampleStrand = Int where 0 <= it < 7
 type Move = bite(Place, SampleStrand) | reroll | end_turn
 type Step = here(Move) | in_later_visit(Move) | reload | look_away
 type Steps = List<Step> where it.size <= 6

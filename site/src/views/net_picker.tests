@@ -1,5 +1,5 @@
 import test_tabs { css, wait }
-import ../helpers { bite, dice_on, die, end_turn, open_sample, tag }
+import ../helpers { Place, SampleStrand, bite, dice_on, die, end_turn, open_sample, tag }
 
 with test_tabs
 
@@ -52,6 +52,29 @@ test "the picker warns before it wipes a plan that has no bites on it yet" {
   for strand in [2, 4, 6] { tab.click(tag(strand)) }
   tab.click("New net")
   expect tab.is_visible("This gives up the game that you're playing.")
+}
+
+type Control = die(Place) | tag(SampleStrand) | reroll | end_turn
+type Clicks = List<Control> where it.size <= 3
+
+test "the picker warns exactly when the game differs from the one that was dealt" (clicks: Clicks) {
+  set_time_limit(5m)
+  tab = open_sample([5, 2, 6])
+  dealt = tab.stored(:tab, "night")
+  for control in clicks {
+    target = match control {
+      :die(place) => die(place)
+      :tag(strand) => tag(strand)
+      :reroll => css("#reroll")
+      :end_turn => css("#end-turn")
+    }
+
+    if tab.count(target) == 1 { tab.click(target) }
+  }
+
+  tab.click("New net")
+  expect tab.is_visible("This gives up the game that you're playing.")
+    == (tab.stored(:tab, "night") != dealt)
 }
 
 test "games that are played side by side in two tabs each count once" {
