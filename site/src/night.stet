@@ -54,6 +54,10 @@ pub fn Night.retried(self) -> Night {
   Night(@level, @number, Game(@game.strands, roll_all()))
 }
 
+pub fn Night.is_begun(self) -> Bool {
+  @game.dice_placed() > 0 or @game.throws() > 0 or not @chalk.is_empty()
+}
+
 pub fn Night.bite(edit self, place: Int, strand: Int) -> Bool { @game.bite(place, strand) }
 pub fn Night.reroll(edit self) -> Bool { @game.reroll() }
 pub fn Night.end_turn(edit self) -> Bool { @game.end_turn() }

@@ -20,7 +20,7 @@ pub view NetPicker(on.close) {
   <Dialog aria-labelledby="choose" on.close={on.close()}>
     <div class="picker">
       <h2 id="choose">"Choose a fresh net"</h2>
-      if play.status == :playing and play.game.dice_placed() > 0 {
+      if play.status == :playing and play.tonight.is_begun() {
         <p>"This gives up the game that you're playing."</p>
       }
       for level in Level.all {
