@@ -94,3 +94,12 @@ test "a damaged link gives a fresh net, and says so" with test_tabs {
   expect tab.count(css(".stake")) == 4
     and tab.is_visible("That link doesn't name a net, so here's another.")
 }
+
+test "a damaged link leaves the tab's game alone, and doesn't say that it's another"
+    with test_tabs {
+  tab = open_sample([])
+  end_turn(tab)
+  tab.visit("/?net={each("snare-0", "huge-5", "snare", "")}")
+  expect tab.count(css(".tag")) == 7 and tab.is_visible("Turn 2 of 10")
+  expect tab.is_visible("That link doesn't name a net, so it was ignored.")
+}
