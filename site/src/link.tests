@@ -92,7 +92,7 @@ test "a reload doesn't follow the link again" with test_tabs {
 test "a damaged link gives a fresh net, and says so" with test_tabs {
   tab = open_tab("/?net={each("snare-0", "huge-5", "snare", "")}")
   expect tab.count(css(".stake")) == 4
-    and tab.is_visible("That link doesn't name a net, so here's another.")
+    and tab.is_visible("That link doesn't name a net, so it was ignored.")
 }
 
 test "a damaged link leaves the tab's game alone, and doesn't say that it's another"

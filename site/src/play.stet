@@ -57,7 +57,7 @@ fn first_night() -> Night {
 task forget_link {
   name = router.query("net") else return
   if link.parse(name) is none {
-    toasts.show("That link doesn't name a net, so here's another.")
+    toasts.show("That link doesn't name a net, so it was ignored.")
   }
 
   router.replace("/")
