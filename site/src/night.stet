@@ -1,7 +1,7 @@
 // A game, with the net that it's played on. This is what a tab keeps across a reload.
 import json { Json }
 import ./rules/freedom { is_free }
-import ./rules/game { Game, Rolls, roll_count }
+import ./rules/game { Game, Rolls, keeps_bites, roll_count }
 import ./rules/need { Face }
 import ./rules/net { Strand }
 import ./rules/weave { Level, NetNumber, max_net_number, weave }
@@ -19,6 +19,13 @@ pub type Night {
   // A night stays on its net.
   claim every method {
     @level == old @level and @number == old @number and @game.strands == old @game.strands
+  }
+  // Game's claims cover its own moves. These stop a night from swapping it for an earlier game.
+  claim every method except [bite, reroll, end_turn] { identical(@game, old @game) }
+  claim every method {
+    keeps_bites(old @game.bites, @game.bites)
+      and @game.turns_done >= old @game.turns_done
+      and @game.rerolls_left <= old @game.rerolls_left
   }
 
 pub Night is Json { is_saved = true }

@@ -63,7 +63,7 @@ spec fn dice_among(bites: [List<Face>]) -> Int { bites.sum(dice => dice.size) }
 // The opening throw is number 0, and each new turn or reroll makes the next.
 spec fn throws_after(turns_done: Int, rerolls_left: Int) -> Int { turns_done + 3 - rerolls_left }
 
-spec fn keeps_bites(before: [List<Face>], after: [List<Face>]) -> Bool {
+pub spec fn keeps_bites(before: [List<Face>], after: [List<Face>]) -> Bool {
   before.size == after.size and every at in 0..before.size {
     before[at].size <= after[at].size
       and every slot in 0..before[at].size { after[at][slot] == before[at][slot] }

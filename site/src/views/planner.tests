@@ -29,6 +29,14 @@ test "chalk comes off one strand, or all of them" {
   expect tab.count(css(".chalked, .leak")) == 0
 }
 
+test "clearing the chalk leaves the dice where they are" {
+  tab = open_sample([3, 2, 6])
+  bite(tab, 0, 5)
+  tab.click(tag(5))
+  tab.click("Clear")
+  expect tab.count(css(".chalked")) == 0 and dice_on(tab, 5) == [3]
+}
+
 test "a strand that no longer holds the lion fades, and says so" {
   tab = open_sample([6, 1])
   bite(tab, 0, 2)
