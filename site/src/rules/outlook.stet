@@ -59,6 +59,14 @@ pub fn bites_to_come(game: Game) -> Int {
 // `leak` has the strands of a path that would still hold the lion, and is empty if there's none.
 pub data Plan { dice_missing: Int, leak: List<Int> }
 
+spec fn traces(strands: [Strand], cut: [Int], path: [End], leak: [Int]) -> Bool {
+  is_tether(strands, cut, path) and every at in 0..strands.size {
+    leak.has(at)
+      == (not cut.has(at)
+        and any step in 1..path.size { strands[at].joins(path[step - 1], path[step]) })
+  }
+}
+
 // What would come of biting through all the chalked strands.
 pub fn weigh_plan(game: Game, chalked: [Int]) -> Plan {
   spec gone = game.broken() + chalked
@@ -67,6 +75,9 @@ pub fn weigh_plan(game: Game, chalked: [Int]) -> Plan {
   // It shows no leak exactly when the plan would free him.
   claim result.leak.is_empty() == frees_lion(game.strands, gone)
   claim every at in result.leak { 0 <= at < game.strands.size and not gone.has(at) }
+
+  // A leak is all the strands that are left along one tether, and no others.
+  claim result.leak.is_empty() or any path: [End] { traces(game.strands, gone, path, result.leak) }
 
   cut = game.broken() + chalked
   leak: List<Int> = match find_hold(game.strands, cut) {
@@ -86,11 +97,16 @@ pub fn weigh_plan(game: Game, chalked: [Int]) -> Plan {
 // The unbroken strands of a tether.
 fn strands_along(strands: [Strand], cut: [Int], path: [End]) -> List<Int> {
   proved require is_tether(strands, cut, path)
-  claim not result.is_empty()
+  claim not result.is_empty() and traces(strands, cut, path, result)
   claim every at in result { 0 <= at < strands.size and not cut.has(at) }
 
   var found = List<Int>()
   for at, strand in strands {
+    invariant every seen in found { 0 <= seen < at }
+    invariant every seen in 0..at {
+      found.has(seen) == (not cut.has(seen) and is_on_path(strands[seen], path))
+    }
+
     if not cut.has(at) and is_on_path(strand, path) { found.push(at) }
   }
 
