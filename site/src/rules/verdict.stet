@@ -58,6 +58,8 @@ pub fn judge(game: Game) -> Verdict {
   }
 
   prove is_bitten_through(game, game.broken())
+
+  // A cut that's bitten through is among the broken strands, so it's a win.
   prove if is_bitten_through(game, strands) { frees_lion(game.strands, game.broken()) } by {
     more_cuts_free_him_too(game.strands, strands, game.broken())
   }
@@ -71,10 +73,6 @@ pub fn judge(game: Game) -> Verdict {
 
 proof fn full_is_bitten_through(game: Game, cut: [Int]) {
   claim (empty_slots(game, cut) == 0) == is_bitten_through(game, cut)
-
-  prove (empty_slots(game, cut) == 0) == every at in 0..game.strands.size {
-    if cut.has(at) { game.bites[at].size == game.strands[at].need.count }
-  }
 
   prove every at in 0..game.strands.size {
     (game.bites[at].size == game.strands[at].need.count)
