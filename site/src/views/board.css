@@ -10,4 +10,3 @@
 .tall-board { --across: 800; --down: 1080; }
 
 svg { display: block; width: 100%; height: auto; overflow: visible; pointer-events: none; }
-.overlay { position: absolute; inset: 0; }

@@ -41,16 +41,14 @@ pub view Board() {
           :stake(_) => <Stake place={place}/>
         }
       }
-    </svg>
-    <div role="group" aria-label="Strands">
-      for at in 0..play.strands.size { <Tag at={at}/> }
-    </div>
-    <svg class="overlay" viewBox="0 0 {@shape.width} {@shape.height}" aria-hidden="true">
       if play.status == :freed {
         <g transform="translate({play.layout.place(:lion).svg()})"><Fireflies/></g>
       }
       <Mouse place={mouse_place()} bite_count={play.game.dice_placed()}/>
     </svg>
+    <div role="group" aria-label="Strands">
+      for at in 0..play.strands.size { <Tag at={at}/> }
+    </div>
   </div>
 }
 
