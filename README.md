@@ -9,6 +9,15 @@ It's a page of HTML and SVG, written in Stet. Stet's pages are experimental, and
     stet prove          # proves the claims
     stet release        # writes the site to site/dist
 
+## Open questions for the owner
+
+The brief doesn't settle these, so each stays as it was built.
+
+1. **Should a link ask before it replaces a game?** Opened in a tab that has a game under way, it replaces that game at once, and Back doesn't bring it back. It could ask first, as "New net" warns.
+2. **Should a game outlast its tab?** Closing the tab ends it. Keeping it in the browser would mean one game for all tabs.
+3. **Does cheating matter?** A copy of a tab has the same dice to come, so a player can look ahead there, or try a die on another strand. An edited save can do more, and can make "Share" name a net other than the one that's shown. Rolling at each throw would stop the looking ahead, and only a server could stop the rest.
+4. **What should happen when a save fails?** If the browser's storage is full, play goes on and nothing is said. A reload then goes back to the last move that was saved, which returns later dice to the hand. The page could warn of that, or drop the old save and lose the game.
+
 ## How to play
 
 - **Bite.** Each turn you roll three dice, and may place two. Drag a die to a strand, or click one and then the other. A strand's tag says what it needs, and it snaps when its slots are full.
@@ -25,20 +34,20 @@ By keyboard, 1, 2 and 3 pick up a die, Tab and Enter place it, R rerolls and N e
 These hold for every net and every roll. The files are in site/src/rules, except for site/src/night.stet.
 
 - The lion is free exactly when no unbroken path joins him to a stake. (freedom.stet, game.stet)
-- Placed dice never move. A game starts on the net that it's given, no move takes a die off a strand or changes the net, and a bite moves just one die from the hand to the chosen strand. (game.stet)
+- Placed dice never move. A game starts on the net that it's given, no move takes a die off a strand or changes the net, and a bite moves just one die from the hand to the chosen strand. (game.stet, night.stet)
 - A strand is broken exactly when its dice meet its need. It takes any die that could help to finish it, and no bite can leave it impossible to finish. (need.stet, game.stet)
 - A turn has at most two bites, and a game at most three rerolls. Only a new turn gives back bites. The game is lost when the tenth turn ends with the lion still held, and no move changes a game that's over. (game.stet)
 - The dice are fair. A new game or a retry draws all its rolls afresh, each by itself among six faces. Each throw has three rolls that no other throw uses. (night.stet, game.stet)
 - The cheapest cut frees the lion, its total is the sum of its strands' printed counts, and no cut that frees him has a smaller total. (cuts.stet, verdict.stet)
-- The cut that it's compared with would free him too, and is totaled in the same way. A winner's is the cheapest among the broken strands. A loser's shortfall is the empty slots on theirs, and no cut has fewer. (verdict.stet)
+- The cut that it's compared with would free him too, and is totaled in the same way. A winner's is the cheapest among the broken strands. A loser's shortfall is the empty slots on theirs, no cut has fewer, and none that was just as near is cheaper. (verdict.stet)
 - Every win earns the stars that "Score" gives above, and nothing else earns any. (verdict.stet)
-- A plan has a red path exactly when it wouldn't free the lion, and what it lacks is the empty slots on its strands. (outlook.stet)
+- A plan has a red path exactly when it wouldn't free the lion, and that path joins him to a stake by strands that are neither broken nor chalked. What a plan lacks is the empty slots on its strands. (outlook.stet)
 - A fresh net holds the lion, and its cheapest cut takes 10 to 17 dice, which is fewer than any of the three plain circles. (weave.stet)
 - No move panics, and nor does the closing comparison. (game.stet, verdict.stet)
 
 ### Where the proofs stop
 
-- They don't cover play.stet or the views, which turn clicks into moves and draw the answers.
+- They don't cover play.stet or the views, which turn clicks into moves, choose which saved game to carry on and draw the answers. That `Night` passes each move on to `Game` unchanged is only tested.
 - Apart from the last, they're about calls that return. A fresh net is drafted again until it passes a check, which runs on every call. That some draft passes is only tested.
 - The dice are as fair as Stet's `Random.below`, which is assumed to be.
 
@@ -46,24 +55,25 @@ These hold for every net and every roll. The files are in site/src/rules, except
 
 A saved game is checked against the claims of `Game` and `Night` as it's read, and gives way to a fresh one if it breaks any. Its hand has to be what's left of its latest throw, its bites have to fit their strands and its turns, its net has to hold the lion and be no larger than its size allows, and its chalk has to be on that net.
 
-That doesn't stop cheating. A save has the dice to come in it, and its net isn't compared with the one that its number names.
+A save has the dice to come in it, and its net isn't compared with the one that its number names (question 3).
 
 ### Only tested
 
 - All that the page draws and says, and how clicks, drags and keys become moves.
-- That the red path's strands join the lion to a stake, and which strands are slack. Both are tried on random tangles.
+- Which strands are slack, which is tried on random tangles.
 - That a link opens the net that it always has. link.tests has digests of 150 of the first release's nets.
 - That a fresh net has several stakes, and can be won with real rolls. A bot that always sees the quickest cut wins about nine in ten of the largest nets.
-- That tags don't overlap and ropes don't cross. The layout tries up to 200 arrangements, and would use the last if none were clear.
-- Saving and the record. Nothing checks what the sounds are like.
+- That tags don't overlap or lie on another rope, and ropes don't cross. The layout tries up to 200 arrangements, and would use the last if none were clear.
+- Saving, that a reload or Back shows the tab's latest saved move, and the record. Nothing checks what the sounds are like.
 
 ## Choices that the brief left open
 
 - Three dice and two bites a turn. With three bites, the bot won nearly every game with turns to spare.
 - A strand takes its dice in any order. A run doesn't wrap from 6 to 1.
 - The cheapest cut is never one of the three plain circles: beside the lion, between the rings or at the stakes.
-- Each tab has its own game, which survives a reload with the same dice to come. Following a link replaces that tab's game.
+- Each tab has its own game, which survives a reload with the same dice to come. Following a link replaces that tab's game, and a damaged link is ignored.
 - A link or a retry gives the same net with new dice. A link holds only a size and a number, so weave.stet has to go on making the same net from them.
+- A stake may be tied to the lion only by way of other stakes. Its strands are then slack from the start, as in great-690.
 - The record counts finished games, including retries, and not those that were given up.
 
 ## The code
