@@ -128,7 +128,11 @@ test "however a tab is left and returned to, it shows every move made in it" (st
     }
 
     wait(600ms)
-    for at, dice in latest.game.bites { expect dice_on(tab, at) == dice.map(face => Int(face)) }
+    expect tab.count(css(".filled")) == latest.game.dice_placed()
+    for at, dice in latest.game.bites {
+      expect dice.is_empty() or dice_on(tab, at) == dice.map(face => Int(face))
+    }
+
     expect tab.is_visible("Turn {latest.game.turns_done + 1} of 10")
     if latest.game.status() != :playing { return }
     expect tab.is_visible("Reroll ({latest.game.rerolls_left} left)")
