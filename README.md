@@ -64,6 +64,7 @@ A save has the dice to come in it, and its net isn't compared with the one that 
 - That a link opens the net that it always has. link.tests has digests of 150 of the first release's nets.
 - That a fresh net has several stakes, and can be won with real rolls. A bot that always sees the quickest cut wins about nine in ten of the largest nets.
 - That tags don't overlap or lie on another rope, and ropes don't cross. The layout tries up to 200 arrangements, and would use the last if none were clear.
+- The tests try a sample of nets. A single run outside them, as native code, tried all 2,999,997 on both boards: every one was woven with all its stakes, and laid out clearly within 79 tries. Repeat that if layout.stet changes, since a net that jams may be one in 20,000.
 - Saving, that a reload or Back shows the tab's latest saved move, and the record. Nothing checks what the sounds are like.
 
 ## Choices that the brief left open
