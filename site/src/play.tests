@@ -175,3 +175,43 @@ test "looking away doesn't take back a move that couldn't be saved" {
   tab.show()
   expect dice_on(tab, 6) == [5] and dice_on(tab, 2) == [6]
 }
+
+const warning = "This game can't be saved, so reloading will lose it."
+
+fn warnings(tab: BrowserTab) -> Int {
+  tab.texts(css("[data-kind]")).count(text => text.contains(warning))
+}
+
+// No woven net is as small as the sample.
+fn shows_fresh_net(tab: BrowserTab) -> Bool {
+  tab.count(css(".tag")) > 7 and tab.count(css(".filled")) == 0 and tab.is_visible("Turn 1 of 10")
+}
+
+test "with storage full, the page warns once, and a reload gives a fresh net" {
+  tab = open_sample([5, 2, 6])
+  tab.set_storage_full(true)
+  bite(tab, 0, 6)
+  expect tab.is_visible(warning) and warnings(tab) == 1
+  bite(tab, 2, 2)
+  expect tab.count(css("#strand-2.broken")) == 1 and warnings(tab) == 1
+  tab.reload()
+  expect shows_fresh_net(tab)
+}
+
+test "once a save works again, a reload carries on" {
+  tab = open_sample([5, 2, 6])
+  tab.set_storage_full(true)
+  bite(tab, 0, 6)
+  tab.set_storage_full(false)
+  bite(tab, 2, 2)
+  tab.reload()
+  expect dice_on(tab, 6) == [5] and dice_on(tab, 2) == [6] and hand(tab) == [0, 2, 0]
+}
+
+test "going back doesn't return a die that a later visit placed and couldn't save" {
+  (tab, later_visit) = (open_sample([5, 2, 6]), open_sample([5, 2, 6]))
+  later_visit.set_storage_full(true)
+  bite(later_visit, 0, 6)
+  go_back(tab, later_visit.stored(:tab, storage_key))
+  expect shows_fresh_net(tab)
+}
