@@ -106,6 +106,25 @@ fn make_move(edit night: Night, move: Move) -> Bool {
   }
 }
 
+fn click_move(tab: BrowserTab, move: Move) {
+  match move {
+    :bite(place, strand) => bite(tab, place, strand)
+    :reroll => tab.click(css("#reroll"))
+    :end_turn => tab.click(css("#end-turn"))
+  }
+}
+
+fn expect_game(tab: BrowserTab, latest: Night) {
+  expect tab.count(css(".filled")) == latest.game.dice_placed()
+  for at, dice in latest.game.bites {
+    expect dice.is_empty() or dice_on(tab, at) == dice.map(face => Int(face))
+  }
+
+  expect tab.is_visible("Turn {latest.game.turns_done + 1} of 10")
+  if latest.game.status() != :playing { return }
+  expect tab.is_visible("Reroll ({latest.game.rerolls_left} left)")
+}
+
 test "however a tab is left and returned to, it shows every move made in it" (steps: Steps) {
   set_time_limit(5m)
   rolls: List<Face> = [5, 2, 6, 1, 3, 5, 4, 6, 2]
@@ -114,28 +133,15 @@ test "however a tab is left and returned to, it shows every move made in it" (st
   var latest = Night(:snare, 1, sample_game(rolls))
   for step in steps {
     match step {
-      :here(move) => {
-        if not make_move(edit latest, move) { continue }
-        match move {
-          :bite(place, strand) => bite(tab, place, strand)
-          :reroll => tab.click(css("#reroll"))
-          :end_turn => tab.click(css("#end-turn"))
-        }
-      }
+      :here(move) => if make_move(edit latest, move) { click_move(tab, move) } else { continue }
       :in_later_visit(move) => if make_move(edit latest, move) { go_back(tab, json.encode(latest)) }
       :reload => tab.reload()
       :look_away => go_back(tab, tab.stored(:tab, storage_key))
     }
 
     wait(600ms)
-    expect tab.count(css(".filled")) == latest.game.dice_placed()
-    for at, dice in latest.game.bites {
-      expect dice.is_empty() or dice_on(tab, at) == dice.map(face => Int(face))
-    }
-
-    expect tab.is_visible("Turn {latest.game.turns_done + 1} of 10")
+    expect_game(tab, latest)
     if latest.game.status() != :playing { return }
-    expect tab.is_visible("Reroll ({latest.game.rerolls_left} left)")
   }
 }
 
@@ -214,4 +220,42 @@ test "going back doesn't return a die that a later visit placed and couldn't sav
   bite(later_visit, 0, 6)
   go_back(tab, later_visit.stored(:tab, storage_key))
   expect shows_fresh_net(tab)
+}
+
+data Attempt { move: Move, has_room: Bool }
+type Attempts = List<Attempt> where it.size <= 4
+type Return = reload | back | wake_earlier_visit
+
+test "whichever saves fail, a return shows the latest move or a fresh net" (
+  attempts: Attempts,
+  way: Return,
+) {
+  set_time_limit(5m)
+  rolls: List<Face> = [5, 2, 6, 1, 3, 5, 4, 6, 2]
+  tab = open_sample(rolls)
+  tab.set_frame_rate(2)
+  if way == :back { tab.visit("/") }
+  var latest = Night(:snare, 1, sample_game(rolls)), is_saved = true
+  for attempt in attempts {
+    tab.set_storage_full(not attempt.has_room)
+    if not make_move(edit latest, attempt.move) { continue }
+    click_move(tab, attempt.move)
+    wait(600ms)
+    is_news = is_saved and not attempt.has_room
+    expect warnings(tab) == if is_news { 1 } else { 0 }
+    if is_news { tab.click("Dismiss") }
+    is_saved = attempt.has_room
+  }
+
+  var returned = tab
+  match way {
+    :reload => tab.reload()
+    :back => tab.back()
+    :wake_earlier_visit => {
+      returned = open_sample(rolls)
+      go_back(returned, tab.stored(:tab, storage_key))
+    }
+  }
+
+  if is_saved { expect_game(returned, latest) } else { expect shows_fresh_net(returned) }
 }
