@@ -16,7 +16,10 @@ The brief doesn't settle these, so each stays as it was built.
 1. **Should a link ask before it replaces a game?** Opened in a tab that has a game under way, it replaces that game at once, and Back doesn't bring it back. It could ask first, as "New net" warns.
 2. **Should a game outlast its tab?** Closing the tab ends it. Keeping it in the browser would mean one game for all tabs.
 3. **Does cheating matter?** A copy of a tab has the same dice to come, so a player can look ahead there, or try a die on another strand. An edited save can do more, and can make "Share" name a net other than the one that's shown. Rolling at each throw would stop the looking ahead, and only a server could stop the rest.
-4. **What should happen when a save fails?** If the browser's storage is full, play goes on and nothing is said. A reload then goes back to the last move that was saved, which returns later dice to the hand. The page could warn of that, or drop the old save and lose the game.
+
+## Decided by the owner
+
+- **When a save fails, play goes on.** The page says "This game can't be saved, so reloading will lose it.", once, and again only if a save has worked since. A reload or Back then shows the latest move or a fresh net, and never an earlier moment of that game. Once a save works again, a reload carries on as usual.
 
 ## How to play
 
@@ -65,7 +68,7 @@ A save has the dice to come in it, and its net isn't compared with the one that 
 - That a fresh net has several stakes, and can be won with real rolls. A bot that always sees the quickest cut wins about nine in ten of the largest nets.
 - That tags don't overlap or lie on another rope, and ropes don't cross. The layout tries up to 200 arrangements, and would use the last if none were clear.
 - The tests try a sample of nets. A single run outside them, as native code, tried all 2,999,997 on both boards: every one was woven with all its stakes, and laid out clearly within 79 tries. Repeat that if layout.stet changes, since a net that jams may be one in 20,000.
-- Saving, that a reload or Back shows the tab's latest saved move, and the record. Nothing checks what the sounds are like.
+- Saving and its warning, that no reload or Back returns a placed die to the hand, and the record. Nothing checks what the sounds are like.
 
 ## Choices that the brief left open
 
@@ -73,6 +76,7 @@ A save has the dice to come in it, and its net isn't compared with the one that 
 - A strand takes its dice in any order. A run doesn't wrap from 6 to 1.
 - The cheapest cut is never one of the three plain circles: beside the lion, between the rings or at the stakes.
 - Each tab has its own game, which survives a reload with the same dice to come. Following a link replaces that tab's game, and a damaged link is ignored.
+- The warning of a failed save shows for ten seconds. A page that's loaded while storage is still full warns once too, since its fresh net can't be saved either.
 - A link or a retry gives the same net with new dice. A link holds only a size and a number, so weave.stet has to go on making the same net from them.
 - A stake may be tied to the lion only by way of other stakes. Its strands are then slack from the start, as in great-690.
 - The record counts finished games, including retries, and not those that were given up.

@@ -18,6 +18,9 @@ pub type Comparison = cheapest | yours
 pub var tonight = first_night()
 var shape = shape_for_window()
 
+// Whether the player has been told of a failed save since the last one that worked.
+var has_warned = false
+
 // The place in the hand of the die that has been picked up.
 pub var held: Int? = none
 
@@ -50,7 +53,7 @@ pub live shown_cut: List<Int> = match (@outcome, @shown) {
 
 fn first_night() -> Night {
   if link.parse(router.query("net") else "") is some(named) { return deal(named.0, named.1) }
-  resume() else deal(:net, any_number())
+  resume_or_deal()
 }
 
 // A link is used up once it's been followed, so that a reload carries on with the game.
@@ -65,20 +68,34 @@ task forget_link {
 
 fn resume() -> Night? { json.try_decode<Night>(try Storage.get(:tab, storage_key)) }
 
+fn resume_or_deal() -> Night { resume() else deal(:net, any_number()) }
+
 task save {
   restart on @tonight
 
-  _ = Storage.set(:tab, storage_key, json.encode(@tonight))
+  // A game that has just been resumed is saved already, even if there's no room to write it again.
+  if Storage.set(:tab, storage_key, json.encode(@tonight)) or resume() == @tonight {
+    @has_warned = false
+    return
+  }
+
+  // The last save that worked would take back the moves made since. Removing it needs no room.
+  _ = Storage.set(:tab, storage_key, none)
+  if @has_warned { return }
+  @has_warned = true
+  toasts.show("This game can't be saved, so reloading will lose it.", kind: :warning, duration: 10s)
 }
 
-// Back can wake this page as it was left, after a later visit in the same tab has played on. Only
-// a save that changed while it was hidden is taken up, since one that failed here is out of date.
+// Back can wake this page as it was left, after a later visit in the same tab has played on. That
+// visit has then changed the save, or removed it, and this page does as a reload would. If the save
+// hasn't changed, this page has the latest move, even one that it couldn't save.
 task catch_up {
   loop {
     last_seen = Storage.get(:tab, storage_key)
     await Window.wait_for(["visibilitychange"])
     if not Window.is_visible() or Storage.get(:tab, storage_key) == last_seen { continue }
-    if resume() is some(later) and later != @tonight { put_on_table(later) }
+    later = resume_or_deal()
+    if later != @tonight { put_on_table(later) }
   }
 }
 

@@ -222,6 +222,26 @@ test "going back doesn't return a die that a later visit placed and couldn't sav
   expect shows_fresh_net(tab)
 }
 
+test "a game that was saved before storage filled outlasts reloads, with no warning" {
+  tab = open_sample([5, 2, 6])
+  bite(tab, 0, 6)
+  tab.set_storage_full(true)
+  for _ in 0..2 {
+    tab.reload()
+    expect dice_on(tab, 6) == [5] and warnings(tab) == 0
+  }
+}
+
+test "the warning comes again only after a save has worked" {
+  tab = open_sample([])
+  for (is_full, shown) in [(true, 1), (true, 0), (false, 0), (true, 1), (true, 0)] {
+    tab.set_storage_full(is_full)
+    tab.click(css("#end-turn"))
+    expect warnings(tab) == shown
+    wait(11s)
+  }
+}
+
 data Attempt { move: Move, has_room: Bool }
 type Attempts = List<Attempt> where it.size <= 4
 type Return = reload | back | wake_earlier_visit
@@ -234,7 +254,9 @@ test "whichever saves fail, a return shows the latest move or a fresh net" (
   rolls: List<Face> = [5, 2, 6, 1, 3, 5, 4, 6, 2]
   tab = open_sample(rolls)
   tab.set_frame_rate(2)
-  if way == :back { tab.visit("/") }
+
+  // A visit to the same address would leave nothing to go back to.
+  if way == :back { tab.visit("/?again") }
   var latest = Night(:snare, 1, sample_game(rolls)), is_saved = true
   for attempt in attempts {
     tab.set_storage_full(not attempt.has_room)
