@@ -1,8 +1,8 @@
 import codec
 import json
 import sha256
-import test_tabs { css, open_tab }
-import ./helpers { end_turn, open_sample }
+import test_tabs { BrowserTab, css, open_tab, wait }
+import ./helpers { bite, dice_on, end_turn, hand, open_sample, tag }
 import ./night { Night }
 import ./rules/need { Pattern }
 import ./rules/net { End }
@@ -75,11 +75,85 @@ test "a friend who follows a shared link gets the same net, from its first turn"
     and friend.is_visible("Turn 1 of 10")
 }
 
-test "following a link replaces the tab's game" with test_tabs {
-  tab = open_sample([])
-  end_turn(tab)
+fn is_asking(tab: BrowserTab) -> Bool {
+  tab.is_visible("This gives up the game that you're playing.")
+}
+
+fn follow_link_after_a_bite() -> BrowserTab {
+  tab = open_sample([5, 2, 6, 1, 3, 5])
+  bite(tab, 0, 6)
   tab.visit("/?net=great-5")
-  expect tab.is_visible("Turn 1 of 10") and tab.count(css(".stake")) == 5
+
+  // The game's own buttons and keys wait a moment after it's put on the table.
+  wait(1s)
+  expect is_asking(tab) and tab.is_focused("Keep my game") and dice_on(tab, 6) == [5]
+  tab
+}
+
+fn expect_start_of_great_5(tab: BrowserTab) {
+  expect not is_asking(tab) and tab.address() == "/"
+  expect tab.is_visible("Turn 1 of 10") and tab.is_visible("Reroll (3 left)")
+  expect tab.count(css(".stake")) == 5 and tab.count(css(".filled, .chalked")) == 0
+  expect json.decode<Night>(tab.stored(:tab, "night") else "").game.strands == weave(:great, 5)
+}
+
+fn expect_empty_record(tab: BrowserTab) {
+  tab.click("New net")
+  expect tab.texts(css(".level small")) == List.filled(3, "No games finished yet")
+}
+
+type Refusal = button | escape | reload
+
+fn keep_game(tab: BrowserTab, refusal: Refusal) {
+  match refusal {
+    :button => tab.click("Keep my game")
+    :escape => tab.press("escape")
+    :reload => tab.reload()
+  }
+}
+
+test "a link asks before it replaces a game, and a game that's kept is as it was" with test_tabs {
+  tab = follow_link_after_a_bite()
+  tab.press("n")
+  keep_game(tab, each(Refusal.button, Refusal.escape, Refusal.reload))
+  expect not is_asking(tab) and tab.is_visible("Turn 1 of 10")
+  expect dice_on(tab, 6) == [5] and hand(tab) == [0, 2, 6]
+  tab.reload()
+  expect not is_asking(tab)
+  end_turn(tab)
+  expect hand(tab) == [1, 3, 5]
+  expect_empty_record(tab)
+}
+
+test "agreeing to a link replaces the tab's game" with test_tabs {
+  tab = follow_link_after_a_bite()
+  tab.click("Open the link")
+  expect_start_of_great_5(tab)
+  tab.reload()
+  expect_start_of_great_5(tab)
+  expect_empty_record(tab)
+}
+
+test "a link opens at once in a new tab, or if the game is untouched or over" with test_tabs {
+  finished = open_sample([])
+  for _ in 0..10 { end_turn(finished) }
+  untouched = open_sample([])
+  for tab in [finished, untouched] {
+    tab.visit("/?net=great-5")
+    expect_start_of_great_5(tab)
+  }
+
+  expect_start_of_great_5(open_tab("/?net=great-5"))
+}
+
+test "a link asks before it wipes one chalked strand, even on the net that it names"
+    with test_tabs {
+  tab = open_tab("/?net={each("snare-5", "great-5")}")
+  tab.click(tag(0))
+  tab.visit("/?net=great-5")
+  expect is_asking(tab)
+  tab.click("Open the link")
+  expect_start_of_great_5(tab)
 }
 
 test "a reload doesn't follow the link again" with test_tabs {
