@@ -1,7 +1,5 @@
-import json
 import test_tabs { BrowserTab, css, open_tab, wait }
-import ./helpers { bite, end_turn, open_sample, tag }
-import ./night { Night }
+import ./helpers { bite, end_turn, open_sample, saved_night, tag }
 import ./rules/bot
 
 with test_tabs
@@ -59,7 +57,7 @@ test "the hunters come a step nearer each turn" {
 // Lets the bot make up to this many moves, through the page's own controls.
 fn autoplay(tab: BrowserTab, moves: Int) {
   for _ in 0..moves {
-    game = json.decode<Night>(tab.stored(:tab, "night") else "").game
+    game = saved_night(tab).game
     if game.status() != :playing { return }
     match bot.choose(game) {
       :bite(place, strand) => bite(tab, place, strand)

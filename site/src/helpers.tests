@@ -8,15 +8,31 @@ import ./rules/samples { sample_game }
 pub type Place = Int where 0 <= it < 3
 pub type SampleStrand = Int where 0 <= it < 7
 
+pub type Move = bite(Place, SampleStrand) | reroll | end_turn
+
+pub fn make_move(edit night: Night, move: Move) -> Bool {
+  match move {
+    :bite(place, strand) => night.bite(place, strand)
+    :reroll => night.reroll()
+    :end_turn => night.end_turn()
+  }
+}
+
 // Opens the page on the net in rules/samples.tests, with dice that come up as given.
-pub fn open_sample(rolls: [Face]) -> BrowserTab {
+pub fn open_sample(rolls: [Face]) -> BrowserTab { open_night(Night(:snare, 1, sample_game(rolls))) }
+
+pub fn open_night(night: Night) -> BrowserTab {
   tab = open_blank_tab()
-  tab.store(:tab, "night", json.encode(Night(:snare, 1, sample_game(rolls))))
+  tab.store(:tab, "night", json.encode(night))
 
   // Sound needs a real browser, which is much slower than the simulated one.
   tab.store(:local, "sound", "false")
   tab.visit("/")
   tab
+}
+
+pub fn saved_night(tab: BrowserTab) -> Night {
+  json.decode<Night>(tab.stored(:tab, "night") else "")
 }
 
 pub fn tag(strand: Int) -> Text { css("#strand-{strand}") }

@@ -1,11 +1,14 @@
 import codec
-import json
 import sha256
 import test_tabs { BrowserTab, css, open_tab, wait }
-import ./helpers { bite, dice_on, end_turn, hand, open_sample, tag }
+import ./helpers {
+  Move, SampleStrand, bite, dice_on, end_turn, hand, make_move, open_night, open_sample,
+  saved_night, tag,
+}
 import ./night { Night }
 import ./rules/need { Pattern }
 import ./rules/net { End }
+import ./rules/samples { sample_game }
 import ./rules/weave { weave }
 
 test "a net's name reads back" (level: Level, number: NetNumber) {
@@ -62,7 +65,7 @@ test fingerprint {
 test "the page opens the net that a link has always opened" with test_tabs {
   (level, number) = (each(Level.snare, Level.net, Level.great), NetNumber(each(1, 999_999)))
   tab = open_tab("/?net={write(level, number)}")
-  expect json.decode<Night>(tab.stored(:tab, "night") else "").game.strands == weave(level, number)
+  expect saved_night(tab).game.strands == weave(level, number)
 }
 
 test "a friend who follows a shared link gets the same net, from its first turn" with test_tabs {
@@ -94,7 +97,7 @@ fn expect_start_of_great_5(tab: BrowserTab) {
   expect not is_asking(tab) and tab.address() == "/"
   expect tab.is_visible("Turn 1 of 10") and tab.is_visible("Reroll (3 left)")
   expect tab.count(css(".stake")) == 5 and tab.count(css(".filled, .chalked")) == 0
-  expect json.decode<Night>(tab.stored(:tab, "night") else "").game.strands == weave(:great, 5)
+  expect saved_night(tab).game.strands == weave(:great, 5)
 }
 
 fn expect_empty_record(tab: BrowserTab) {
@@ -154,6 +157,48 @@ test "a link asks before it wipes one chalked strand, even on the net that it na
   expect is_asking(tab)
   tab.click("Open the link")
   expect_start_of_great_5(tab)
+}
+
+type Change = move(Move) | chalk(SampleStrand) | play_out
+type Changes = List<Change> where it.size <= 3
+
+test "a link asks just when the picker warns, and takes no game unless that's agreed" (
+  changes: Changes,
+  level: Level,
+  refusal: Refusal?,
+) with test_tabs {
+  set_time_limit(5m)
+  dealt = Night(:snare, 1, sample_game([5, 2, 6]))
+  var night = copy dealt
+  for change in changes {
+    match change {
+      :move(move) => _ = make_move(edit night, move)
+      :chalk(strand) => night.toggle_chalk(strand)
+      :play_out => while night.end_turn() {}
+    }
+  }
+
+  has_game_to_lose = night != dealt and night.game.status() == :playing
+  tab = open_night(night)
+  tab.click("New net")
+  expect is_asking(tab) == has_game_to_lose
+
+  // The sample goes by the name snare-1, so one of these links names the net on the table.
+  tab.visit("/?net={write(level, 1)}")
+  expect is_asking(tab) == has_game_to_lose
+  if has_game_to_lose {
+    expect saved_night(tab) == night
+    if refusal is some(way) { keep_game(tab, way) } else { tab.click("Open the link") }
+  }
+
+  expect not is_asking(tab) and tab.address() == "/"
+  after = saved_night(tab)
+  if has_game_to_lose and refusal is not none {
+    expect after == night
+  } else {
+    expect after.game.strands == weave(level, 1) and after.chalk.is_empty()
+    expect after.game.dice_placed() == 0 and after.game.throws() == 0
+  }
 }
 
 test "a reload doesn't follow the link again" with test_tabs {

@@ -52,6 +52,12 @@ pub live shown_cut: List<Int> = match (@outcome, @shown) {
 }
 
 fn first_night() -> Night {
+  // Whatever the address says, the page opens on a saved game that's under way.
+  claim resume called
+  claim every resume() returned saved {
+    if saved is some(kept) and kept.game.status() == :playing and kept.is_begun() { result == kept }
+  }
+
   if link.parse(router.query("net") else "") is some(named) { return deal(named.0, named.1) }
   resume_or_deal()
 }

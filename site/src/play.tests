@@ -1,5 +1,5 @@
 import test_tabs { BrowserTab, css, wait }
-import ./helpers { Place, SampleStrand, advice, bite, dice_on, die, hand, open_sample, tag }
+import ./helpers { Move, advice, bite, dice_on, die, hand, make_move, open_sample, tag }
 import ./rules/need { Face }
 import ./rules/samples { sample_game }
 
@@ -94,17 +94,8 @@ test "going back to an earlier visit doesn't return a placed die to the hand" {
   expect hand(tab) == [0, 2, 6] and dice_on(tab, 6) == [5]
 }
 
-type Move = bite(Place, SampleStrand) | reroll | end_turn
 type Step = here(Move) | in_later_visit(Move) | reload | look_away
 type Steps = List<Step> where it.size <= 6
-
-fn make_move(edit night: Night, move: Move) -> Bool {
-  match move {
-    :bite(place, strand) => night.bite(place, strand)
-    :reroll => night.reroll()
-    :end_turn => night.end_turn()
-  }
-}
 
 fn click_move(tab: BrowserTab, move: Move) {
   match move {
