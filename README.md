@@ -9,17 +9,16 @@ It's a page of HTML and SVG, written in Stet. Stet's pages are experimental, and
     stet prove          # proves the claims
     stet release        # writes the site to site/dist
 
-## Open questions for the owner
+## Open question for the owner
 
-The brief doesn't settle these, so each stays as it was built.
-
-1. **Should a link ask before it replaces a game?** Opened in a tab that has a game under way, it replaces that game at once, and Back doesn't bring it back. It could ask first, as "New net" warns.
-2. **Should a game outlast its tab?** Closing the tab ends it. Keeping it in the browser would mean one game for all tabs.
-3. **Does cheating matter?** A copy of a tab has the same dice to come, so a player can look ahead there, or try a die on another strand. An edited save can do more, and can make "Share" name a net other than the one that's shown. Rolling at each throw would stop the looking ahead, and only a server could stop the rest.
+**Should the browser ask before leaving a game that can't be saved?** A link loads the page afresh, as a reload does, so it finds no such game to ask about, and opens at once. The player has been warned only of reloading. The browser's own "Leave site?" would cover links, but would come up at every reload too, so it isn't used.
 
 ## Decided by the owner
 
 - **When a save fails, play goes on.** The page says "This game can't be saved, so reloading will lose it.", once, and again only if a save has worked since. A reload or Back then shows the latest move or a fresh net, and never an earlier moment of that game. Once a save works again, a reload carries on as usual.
+- **A link asks before it replaces a game under way,** even if it names the same net. That's a game that isn't over and has a placed die, a reroll, an ended turn or chalk, which is just when "New net" warns. "Keep my game", Escape or a reload leaves it exactly as it was, and uses up the link. No key makes a move meanwhile, and neither answer changes the record. Otherwise a link opens at once, and a damaged one is ignored.
+- **Closing a tab ends its game.**
+- **Cheating doesn't matter in a solo game.** A copied tab has the same dice to come, so a player can look ahead there, and an edited save can do more.
 
 ## How to play
 
@@ -34,7 +33,7 @@ By keyboard, 1, 2 and 3 pick up a die, Tab and Enter place it, R rerolls and N e
 
 ### Proved
 
-These hold for every net and every roll. The files are in site/src/rules, except for site/src/night.stet.
+These hold for every net and every roll. The files are in site/src/rules, except for night.stet and play.stet in site/src.
 
 - The lion is free exactly when no unbroken path joins him to a stake. (freedom.stet, game.stet)
 - Placed dice never move. A game starts on the net that it's given, no move takes a die off a strand or changes the net, and a bite moves just one die from the hand to the chosen strand. (game.stet, night.stet)
@@ -46,11 +45,12 @@ These hold for every net and every roll. The files are in site/src/rules, except
 - Every win earns the stars that "Score" gives above, and nothing else earns any. (verdict.stet)
 - A plan has a red path exactly when it wouldn't free the lion, and that path joins him to a stake by strands that are neither broken nor chalked. What a plan lacks is the empty slots on its strands. (outlook.stet)
 - A fresh net holds the lion, and its cheapest cut takes 10 to 17 dice, which is fewer than any of the three plain circles. (weave.stet)
+- Whatever its address, the page reads the tab's save as it opens, and starts on that game if it's under way. (play.stet)
 - No move panics, and nor does the closing comparison. (game.stet, verdict.stet)
 
 ### Where the proofs stop
 
-- They don't cover play.stet or the views, which turn clicks into moves, choose which saved game to carry on and draw the answers. That `Night` passes each move on to `Game` unchanged is only tested.
+- They don't cover the rest of play.stet or the views, which turn clicks into moves, save the game and draw the answers. That `Night` passes each move on to `Game` unchanged is only tested.
 - Apart from the last, they're about calls that return. A fresh net is drafted again until it passes a check, which runs on every call. That some draft passes is only tested.
 - The dice are as fair as Stet's `Random.below`, which is assumed to be.
 
@@ -58,12 +58,13 @@ These hold for every net and every roll. The files are in site/src/rules, except
 
 A saved game is checked against the claims of `Game` and `Night` as it's read, and gives way to a fresh one if it breaks any. Its hand has to be what's left of its latest throw, its bites have to fit their strands and its turns, its net has to hold the lion and be no larger than its size allows, and its chalk has to be on that net.
 
-A save has the dice to come in it, and its net isn't compared with the one that its number names (question 3).
+A save has the dice to come in it, and its net isn't compared with the one that its number names.
 
 ### Only tested
 
 - All that the page draws and says, and how clicks, drags and keys become moves.
 - Which strands are slack, which is tried on random tangles.
+- Which games count as under way, and that a link replaces one only if the player agrees.
 - That a link opens the net that it always has. link.tests has digests of 150 of the first release's nets.
 - That a fresh net has several stakes, and can be won with real rolls. A bot that always sees the quickest cut wins about nine in ten of the largest nets.
 - That tags don't overlap or lie on another rope, and ropes don't cross. The layout tries up to 200 arrangements, and would use the last if none were clear.
@@ -75,7 +76,7 @@ A save has the dice to come in it, and its net isn't compared with the one that 
 - Three dice and two bites a turn. With three bites, the bot won nearly every game with turns to spare.
 - A strand takes its dice in any order. A run doesn't wrap from 6 to 1.
 - The cheapest cut is never one of the three plain circles: beside the lion, between the rings or at the stakes.
-- Each tab has its own game, which survives a reload with the same dice to come. Following a link replaces that tab's game, and a damaged link is ignored.
+- Each tab has its own game, which survives a reload with the same dice to come.
 - The warning of a failed save shows for ten seconds. A page that's loaded while storage is still full warns once too, since its fresh net can't be saved either.
 - A link or a retry gives the same net with new dice. A link holds only a size and a number, so weave.stet has to go on making the same net from them.
 - A stake may be tied to the lion only by way of other stakes. Its strands are then slack from the start, as in great-690.

@@ -1,3 +1,4 @@
+import widgets/dialog
 import widgets/toasts
 import ./keys
 import ./play
@@ -24,6 +25,7 @@ view Page() {
         <Planner/>
       }
     </div>
+    <dialog.ConfirmDialog/>
     <toasts.ToastList/>
   </main>
 }

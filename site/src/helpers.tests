@@ -35,6 +35,14 @@ pub fn saved_night(tab: BrowserTab) -> Night {
   json.decode<Night>(tab.stored(:tab, "night") else "")
 }
 
+// After Back, a browser may wake the page as it was left, though a later visit in the same tab has
+// played on and saved.
+pub fn go_back(tab: BrowserTab, later_save: Str?) {
+  tab.hide()
+  tab.store(:tab, "night", later_save, is_heard: false)
+  tab.show()
+}
+
 pub fn tag(strand: Int) -> Text { css("#strand-{strand}") }
 pub fn die(place: Int) -> Text { css("#die-{place}") }
 

@@ -1,8 +1,9 @@
 import codec
+import json
 import sha256
 import test_tabs { BrowserTab, css, open_tab, wait }
 import ./helpers {
-  Move, SampleStrand, bite, dice_on, end_turn, hand, make_move, open_night, open_sample,
+  Move, SampleStrand, bite, dice_on, end_turn, go_back, hand, make_move, open_night, open_sample,
   saved_night, tag,
 }
 import ./night { Night }
@@ -126,6 +127,48 @@ test "a link asks before it replaces a game, and a game that's kept is as it was
   end_turn(tab)
   expect hand(tab) == [1, 3, 5]
   expect_empty_record(tab)
+}
+
+test "no key makes a move while a link is asking, wherever the focus is" with test_tabs {
+  tab = follow_link_after_a_bite()
+  before = saved_night(tab)
+  if each(false, true) {
+    // This lands outside the dialog.
+    tab.point_at(css("dialog"), -40.0, -40.0)
+    tab.pointer_down()
+    tab.pointer_up()
+  }
+
+  for key in ["n", "r", "1", "2", "3"] {
+    tab.press(key)
+    expect is_asking(tab) and tab.count(css(".fits")) == 0 and saved_night(tab) == before
+  }
+}
+
+test "the keys work again once a link has been answered" with test_tabs {
+  tab = follow_link_after_a_bite()
+  tab.click(each("Keep my game", "Open the link"))
+  wait(1s)
+  tab.press("n")
+  expect tab.is_visible("Turn 2 of 10")
+}
+
+test "a link still asks if storage has filled since the game was saved" with test_tabs {
+  tab = open_sample([5, 2, 6])
+  bite(tab, 0, 6)
+  tab.set_storage_full(true)
+  tab.visit("/?net=great-5")
+  expect is_asking(tab)
+  tab.reload()
+  expect dice_on(tab, 6) == [5]
+}
+
+test "a link stops asking once another visit has played on" with test_tabs {
+  tab = follow_link_after_a_bite()
+  var later = saved_night(tab)
+  while later.end_turn() {}
+  go_back(tab, json.encode(later))
+  expect not is_asking(tab) and tab.is_visible("The net held")
 }
 
 test "agreeing to a link replaces the tab's game" with test_tabs {

@@ -61,8 +61,10 @@ pub fn Night.retried(self) -> Night {
   Night(@level, @number, Game(@game.strands, roll_all()))
 }
 
-pub fn Night.is_begun(self) -> Bool {
-  @game.dice_placed() > 0 or @game.throws() > 0 or not @chalk.is_empty()
+// Whether the player would lose anything if this gave way to another game.
+pub fn Night.is_under_way(self) -> Bool {
+  @game.status() == :playing
+    and (@game.dice_placed() > 0 or @game.throws() > 0 or not @chalk.is_empty())
 }
 
 pub fn Night.bite(edit self, place: Int, strand: Int) -> Bool { @game.bite(place, strand) }

@@ -1,6 +1,7 @@
 // The game that's on the table.
 import json
 import router
+import widgets/dialog
 import widgets/toasts
 import ./board/layout { Layout, Shape }
 import ./coach { Remark }
@@ -10,6 +11,7 @@ import ./record
 import ./rules/outlook { Plan, slack_strands, weigh_plan }
 import ./rules/verdict { Verdict, judge }
 import ./sound
+import ./words
 
 const storage_key = "night"
 
@@ -55,21 +57,37 @@ fn first_night() -> Night {
   // Whatever the address says, the page opens on a saved game that's under way.
   claim resume called
   claim every resume() returned saved {
-    if saved is some(kept) and kept.game.status() == :playing and kept.is_begun() { result == kept }
+    if saved is some(kept) and kept.is_under_way() { result == kept }
   }
 
-  if link.parse(router.query("net") else "") is some(named) { return deal(named.0, named.1) }
-  resume_or_deal()
+  named = link.parse(router.query("net") else "") else return resume_or_deal()
+  if resume() is some(kept) and kept.is_under_way() { kept } else { deal(named.0, named.1) }
 }
 
-// A link is used up once it's been followed, so that a reload carries on with the game.
-task forget_link {
+// A link is used up as soon as it's read, so that a reload carries on with the game on the table.
+task follow_link {
   name = router.query("net") else return
-  if link.parse(name) is none {
+  router.replace("/")
+  named = link.parse(name) else {
     toasts.show("That link doesn't name a net, so it was ignored.")
+    return
   }
 
-  router.replace("/")
+  // Otherwise first_night has dealt the link's net already.
+  if @tonight.is_under_way() { offer_link(deal(named.0, named.1)) }
+}
+
+action offer_link(linked: Night) {
+  skip if running
+
+  is_agreed = await dialog.confirm(
+    "Open this link?",
+    detail: words.giving_up,
+    accept: "Open the link",
+    decline: "Keep my game",
+    is_destructive: true,
+  )
+  if is_agreed { start(linked) }
 }
 
 fn resume() -> Night? { json.try_decode<Night>(try Storage.get(:tab, storage_key)) }
@@ -101,7 +119,11 @@ task catch_up {
     await Window.wait_for(["visibilitychange"])
     if not Window.is_visible() or Storage.get(:tab, storage_key) == last_seen { continue }
     later = resume_or_deal()
-    if later != @tonight { put_on_table(later) }
+    if later == @tonight { continue }
+
+    // A question that's still open was about the game that this page had.
+    offer_link.stop()
+    put_on_table(later)
   }
 }
 

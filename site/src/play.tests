@@ -1,5 +1,5 @@
 import test_tabs { BrowserTab, css, wait }
-import ./helpers { Move, advice, bite, dice_on, die, hand, make_move, open_sample, tag }
+import ./helpers { Move, advice, bite, dice_on, die, go_back, hand, make_move, open_sample, tag }
 import ./rules/need { Face }
 import ./rules/samples { sample_game }
 
@@ -77,14 +77,6 @@ test "a reload doesn't change the dice to come" {
   tab.reload()
   tab.click("End turn")
   expect hand(tab) == [1, 3, 5]
-}
-
-// After Back, a browser may wake the page as it was left, though a later visit in the same tab has
-// played on and saved.
-fn go_back(tab: BrowserTab, later_save: Str?) {
-  tab.hide()
-  tab.store(:tab, storage_key, later_save, is_heard: false)
-  tab.show()
 }
 
 test "going back to an earlier visit doesn't return a placed die to the hand" {

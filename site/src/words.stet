@@ -2,6 +2,8 @@
 import ./rules/need { Count, Face, Need }
 import ./rules/net { End }
 
+pub const giving_up = "This gives up the game that you're playing."
+
 table number_word(count: Count) -> Str {
   1 => "one"
   2 => "two"

@@ -4,6 +4,7 @@ import ../night { any_number, deal }
 import ../play
 import ../record
 import ../rules/weave { Level }
+import ../words
 
 table blurb(level: Level) -> Str {
   :snare => "with bites to spare"
@@ -20,9 +21,7 @@ pub view NetPicker(on.close) {
   <Dialog aria-labelledby="choose" on.close={on.close()}>
     <div class="picker">
       <h2 id="choose">"Choose a fresh net"</h2>
-      if play.status == :playing and play.tonight.is_begun() {
-        <p>"This gives up the game that you're playing."</p>
-      }
+      if play.tonight.is_under_way() { <p>{words.giving_up}</p> }
       for level in Level.all {
         <button
           id="level-{level.name}"
