@@ -37,6 +37,7 @@ These hold for every net and every roll. The files are in site/src/rules, except
 
 - The lion is free exactly when no unbroken path joins him to a stake. (freedom.stet, game.stet)
 - Placed dice never move. A game starts on the net that it's given, no move takes a die off a strand or changes the net, and a bite moves just one die from the hand to the chosen strand. (game.stet, night.stet)
+- `Night` passes each bite, reroll and end of turn on to `Game` unchanged, on nets of every size, and gives its answer. (night.stet)
 - A strand is broken exactly when its dice meet its need. It takes any die that could help to finish it, and no bite can leave it impossible to finish. (need.stet, game.stet)
 - A turn has at most two bites, and a game at most three rerolls. Only a new turn gives back bites. The game is lost when the tenth turn ends with the lion still held, and no move changes a game that's over. (game.stet)
 - The dice are fair. A new game or a retry draws all its rolls afresh, each by itself among six faces. Each throw has three rolls that no other throw uses. (night.stet, game.stet)
@@ -50,7 +51,7 @@ These hold for every net and every roll. The files are in site/src/rules, except
 
 ### Where the proofs stop
 
-- They don't cover the rest of play.stet or the views, which turn clicks into moves, save the game and draw the answers. That `Night` passes each move on to `Game` unchanged is only tested.
+- They don't cover the rest of play.stet or the views, which turn clicks into moves, save the game and draw the answers.
 - Apart from the last, they're about calls that return. A fresh net is drafted again until it passes a check, which runs on every call. That some draft passes is only tested.
 - The dice are as fair as Stet's `Random.below`, which is assumed to be.
 
@@ -62,7 +63,7 @@ A save has the dice to come in it, and its net isn't compared with the one that 
 
 ### Only tested
 
-- All that the page draws and says, and how clicks, drags and keys become moves.
+- All that the page draws and says, and how clicks, drags and keys become moves. Clicks are tried on every strand of a full net of each size.
 - Which strands are slack, which is tried on random tangles.
 - Which games count as under way, and that a link replaces one only if the player agrees.
 - That a link opens the net that it always has. link.tests has digests of 150 of the first release's nets.

@@ -1,8 +1,10 @@
 import json
 import test_tabs { BrowserTab, css, open_blank_tab, wait }
 import ./night { Night }
+import ./rules/game { Game, roll_count }
 import ./rules/need { Face }
 import ./rules/samples { sample_game }
+import ./rules/weave { Level, NetNumber, weave }
 
 // For tests that draw a place in the hand, or a strand of the sample net.
 pub type Place = Int where 0 <= it < 3
@@ -20,6 +22,12 @@ pub fn make_move(edit night: Night, move: Move) -> Bool {
 
 // Opens the page on the net in rules/samples.tests, with dice that come up as given.
 pub fn open_sample(rolls: [Face]) -> BrowserTab { open_night(Night(:snare, 1, sample_game(rolls))) }
+
+// The same, on a net that a link can name.
+pub fn open_woven(level: Level, number: NetNumber, rolls: [Face]) -> BrowserTab {
+  game = Game(weave(level, number), List.filled_by(roll_count, at => rolls.get(at) else 4))
+  open_night(Night(level, number, game))
+}
 
 pub fn open_night(night: Night) -> BrowserTab {
   tab = open_blank_tab()

@@ -67,9 +67,42 @@ pub fn Night.is_under_way(self) -> Bool {
     and (@game.dice_placed() > 0 or @game.throws() > 0 or not @chalk.is_empty())
 }
 
-pub fn Night.bite(edit self, place: Int, strand: Int) -> Bool { @game.bite(place, strand) }
-pub fn Night.reroll(edit self) -> Bool { @game.reroll() }
-pub fn Night.end_turn(edit self) -> Bool { @game.end_turn() }
+// Each move does to the night's game just what Game's own does, and gives the same answer.
+pub fn Night.bite(edit self, place: Int, strand: Int) -> Bool {
+  claim (result, @game) == after_bite(old @game, place, strand)
+
+  @game.bite(place, strand)
+}
+
+pub fn Night.reroll(edit self) -> Bool {
+  claim (result, @game) == after_reroll(old @game)
+
+  @game.reroll()
+}
+
+pub fn Night.end_turn(edit self) -> Bool {
+  claim (result, @game) == after_end_turn(old @game)
+
+  @game.end_turn()
+}
+
+spec fn after_bite(game: Game, place: Int, strand: Int) -> (Bool, Game) {
+  var after = game
+  is_accepted = after.bite(place, strand)
+  (is_accepted, after)
+}
+
+spec fn after_reroll(game: Game) -> (Bool, Game) {
+  var after = game
+  is_accepted = after.reroll()
+  (is_accepted, after)
+}
+
+spec fn after_end_turn(game: Game) -> (Bool, Game) {
+  var after = game
+  is_accepted = after.end_turn()
+  (is_accepted, after)
+}
 
 pub fn Night.toggle_chalk(edit self, strand: Int) {
   require 0 <= strand < @game.strands.size

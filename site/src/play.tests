@@ -1,7 +1,11 @@
 import test_tabs { BrowserTab, css, wait }
-import ./helpers { Move, advice, bite, dice_on, die, go_back, hand, make_move, open_sample, tag }
+import ./helpers {
+  Move, advice, bite, dice_on, die, go_back, hand, make_move, open_sample, open_woven, saved_night,
+  tag,
+}
 import ./rules/need { Face }
 import ./rules/samples { sample_game }
+import ./rules/weave { Level, weave }
 
 with test_tabs
 
@@ -14,6 +18,29 @@ test "a held die lights the strands that it fits, and goes on the one that's cho
   expect hand(tab) == [0, 2, 6] and dice_on(tab, 6) == [5]
   expect tab.count(css("#strand-6 .forced circle")) == 4
   expect tab.is_visible("1 bite left this turn")
+}
+
+test "a 6 for strand 26 of a King's net snaps that strand, and touches no other" {
+  tab = open_woven(:great, 2, [6, 1, 2])
+  expect tab.name_of(tag(26)) == "From knot 6 to knot 12. Needs a 6."
+  bite(tab, 0, 26)
+  expect dice_on(tab, 26) == [6] and tab.count(css(".filled")) == 1
+  expect tab.count(css("#strand-26.broken")) == 1 and tab.count(css(".tag.broken")) == 1
+}
+
+test "chalk and dice go on the chosen strand, for every strand of a full net of each size" {
+  set_time_limit(5m)
+  size = each(Level.snare, Level.net, Level.great)
+  net = weave(size, 1)
+  expect net.size == size.most_strands
+  at = each(0..net.size)
+  (place, face) = (at % 3, net[at].need.next_faces([])[0])
+  tab = open_woven(size, 1, List.filled(3, face))
+  tab.click(tag(at))
+  expect saved_night(tab).chalk == [at]
+  bite(tab, place, at)
+  expect dice_on(tab, at) == [Int(face)] and tab.count(css(".filled")) == 1
+  expect hand(tab) == List.filled_by(3, other => if other == place { 0 } else { Int(face) })
 }
 
 test "the last die of a strand snaps its rope" {

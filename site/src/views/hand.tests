@@ -1,5 +1,6 @@
 import test_tabs { BrowserTab, css, wait }
-import ../helpers { advice, dice_on, die, hand, open_sample, tag }
+import ../helpers { advice, dice_on, die, hand, open_sample, open_woven, tag }
+import ../rules/weave { weave }
 
 with test_tabs
 
@@ -13,6 +14,14 @@ test "a die can be dragged to a strand" {
   tab = open_settled()
   tab.drag(die(0), tag(6))
   expect dice_on(tab, 6) == [5] and hand(tab) == [0, 2, 6]
+}
+
+test "a die can be dragged to the last strand of the largest net" {
+  face = weave(:great, 1)[28].need.next_faces([])[0]
+  tab = open_woven(:great, 1, [face])
+  wait(1s)
+  tab.drag(die(0), tag(28))
+  expect dice_on(tab, 28) == [Int(face)] and tab.count(css(".filled")) == 1
 }
 
 test "a die that's dropped in the wrong place stays held" {
