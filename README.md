@@ -66,6 +66,7 @@ A save has the dice to come in it, and its net isn't compared with the one that 
 - All that the page draws and says, and how clicks, drags and keys become moves. Clicks are tried on every strand of a full net of each size.
 - Which strands are slack, which is tried on random tangles.
 - Which games count as under way, and that a link replaces one only if the player agrees.
+- That "Share" names the net that you're on, which is tried on each size.
 - That a link opens the net that it always has. link.tests has digests of 150 of the first release's nets.
 - That a fresh net has several stakes, and can be won with real rolls. A bot that always sees the quickest cut wins about nine in ten of the largest nets.
 - That tags don't overlap or lie on another rope, and ropes don't cross. The layout tries up to 200 arrangements, and would use the last if none were clear.

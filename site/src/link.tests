@@ -79,6 +79,40 @@ test "a friend who follows a shared link gets the same net, from its first turn"
     and friend.is_visible("Turn 1 of 10")
 }
 
+// Presses "Share", and has a friend open the link in a browser of their own. Gives the link's
+// query.
+fn share_with_friend(mine: BrowserTab) -> Text {
+  mine.click("Share")
+  (_, some(query)) = (mine.copied() else "").cut('?') else panic("no link was copied")
+  friend = open_tab("/?{query}", browser: "friend")
+  expect friend.texts(css(".need")) == mine.texts(css(".need"))
+  expect saved_night(friend).game.strands == saved_night(mine).game.strands
+  query
+}
+
+test "a shared link names the net that you're on, whatever its size and number" with test_tabs {
+  name = "{each("snare", "net", "great")}-{each(1, 5, 123_456, 999_999)}"
+  expect share_with_friend(open_tab("/?net={name}")) == "net={name}"
+}
+
+test "a shared link follows the choice of a new net" with test_tabs {
+  tab = open_tab("/?net=net-5")
+  expect share_with_friend(tab) == "net=net-5"
+  size = each("snare", "net", "great")
+  tab.click("New net")
+  tab.click(css("#level-{size}"))
+  expect share_with_friend(tab).starts_with("net={size}-")
+}
+
+test "a shared link names the game that was kept, or the link that was opened" with test_tabs {
+  (answer, name) = each(("Keep my game", "snare-7"), ("Open the link", "great-5"))
+  tab = open_tab("/?net=snare-7")
+  tab.click(tag(0))
+  tab.visit("/?net=great-5")
+  tab.click(answer)
+  expect share_with_friend(tab) == "net={name}"
+}
+
 fn is_asking(tab: BrowserTab) -> Bool {
   tab.is_visible("This gives up the game that you're playing.")
 }
