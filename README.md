@@ -71,7 +71,9 @@ A save has the dice to come in it, and its net isn't compared with the one that 
 - That a fresh net has several stakes, and can be won with real rolls. A bot that always sees the quickest cut wins about nine in ten of the largest nets.
 - That tags don't overlap or lie on another rope, and ropes don't cross. The layout tries up to 200 arrangements, and would use the last if none were clear.
 - The tests try a sample of nets. A single run outside them, as native code, tried all 2,999,997 on both boards: every one was woven with all its stakes, and laid out clearly within 79 tries. Repeat that if layout.stet changes, since a net that jams may be one in 20,000.
-- Saving and its warning, that no reload or Back returns a placed die to the hand, and the record. Nothing checks what the sounds are like.
+- Saving and its warning, and that no reload or Back returns a placed die to the hand.
+- The record, which is tried with a loss and each number of stars on each size.
+- Nothing checks what the sounds are like.
 
 ## Choices that the brief left open
 
@@ -82,7 +84,7 @@ A save has the dice to come in it, and its net isn't compared with the one that 
 - The warning of a failed save shows for ten seconds. A page that's loaded while storage is still full warns once too, since its fresh net can't be saved either.
 - A link or a retry gives the same net with new dice. A link holds only a size and a number, so weave.stet has to go on making the same net from them.
 - A stake may be tied to the lion only by way of other stakes. Its strands are then slack from the start, as in great-690.
-- The record counts finished games, including retries, and not those that were given up.
+- The record counts finished games, including retries, and not those that were given up. Any win counts as freed. A result that can't be saved is saved with the next one, unless the page is reloaded first.
 
 ## The code
 
