@@ -46,7 +46,7 @@ These hold for every net and every roll. The files are in site/src/rules, except
 - Every win earns the stars that "Score" gives above, and nothing else earns any. (verdict.stet)
 - A plan has a red path exactly when it wouldn't free the lion, and that path joins him to a stake by strands that are neither broken nor chalked. What a plan lacks is the empty slots on its strands. (outlook.stet)
 - A fresh net holds the lion, and its cheapest cut takes 10 to 17 dice, which is fewer than any of the three plain circles. (weave.stet)
-- Whatever its address, the page reads the tab's save as it opens, and starts on that game if it's under way. (play.stet)
+- Whatever its address, the page opens on a saved game that it finds to be under way. Reading the save, and telling whether a game is under way, are only tested. (play.stet)
 - No move panics, and nor does the closing comparison. (game.stet, verdict.stet)
 
 ### Where the proofs stop
@@ -65,7 +65,7 @@ A save has the dice to come in it, and its net isn't compared with the one that 
 
 - All that the page draws and says, and how clicks, drags and keys become moves. Clicks are tried on every strand of a full net of each size.
 - Which strands are slack, which is tried on random tangles.
-- Which games count as under way, and that a link replaces one only if the player agrees.
+- That a link replaces a saved game under way only if the player agrees.
 - That "Share" names the net that you're on, which is tried on each size.
 - That a link opens the net that it always has. link.tests has digests of 150 of the first release's nets.
 - That a fresh net has several stakes, and can be won with real rolls. A bot that always sees the quickest cut wins about nine in ten of the largest nets.

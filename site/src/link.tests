@@ -121,9 +121,6 @@ fn follow_link_after_a_bite() -> BrowserTab {
   tab = open_sample([5, 2, 6, 1, 3, 5])
   bite(tab, 0, 6)
   tab.visit("/?net=great-5")
-
-  // The game's own buttons and keys wait a moment after it's put on the table.
-  wait(1s)
   expect is_asking(tab) and tab.is_focused("Keep my game") and dice_on(tab, 6) == [5]
   tab
 }
