@@ -9,14 +9,11 @@ It's a page of HTML and SVG, written in Stet. Stet's pages are experimental, and
     stet prove          # proves the claims
     stet release        # writes the site to site/dist
 
-## Open question for the owner
-
-**Should the browser ask before leaving a game that can't be saved?** A link loads the page afresh, as a reload does, so it finds no such game to ask about, and opens at once. The player has been warned only of reloading. The browser's own "Leave site?" would cover links, but would come up at every reload too, so it isn't used.
-
 ## Decided by the owner
 
 - **When a save fails, play goes on.** The page says "This game can't be saved, so reloading will lose it.", once, and again only if a save has worked since. A reload or Back then shows the latest move or a fresh net, and never an earlier moment of that game. Once a save works again, a reload carries on as usual.
 - **A link asks before it replaces a game under way,** even if it names the same net. That's a game that isn't over and has a placed die, a reroll, an ended turn or chalk, which is just when "New net" warns. "Keep my game", Escape or a reload leaves it exactly as it was, and uses up the link. No key makes a move meanwhile, and neither answer changes the record. Otherwise a link opens at once, and a damaged one is ignored.
+- **A link may lose a game that can't be saved,** as a reload does. The browser's "Leave site?" isn't used.
 - **Closing a tab ends its game.**
 - **Cheating doesn't matter in a solo game.** A copied tab has the same dice to come, so a player can look ahead there, and an edited save can do more.
 
@@ -28,6 +25,22 @@ It's a page of HTML and SVG, written in Stet. Stet's pages are experimental, and
 - **Score.** A cheapest cut earns three stars, one within two dice of that earns two, and any other earns one. Bites outside your cut don't count against you.
 
 By keyboard, 1, 2 and 3 pick up a die, Tab and Enter place it, R rerolls and N ends the turn. "New net" has three sizes, and "Share" copies a link to the net that you're on.
+
+## The trapper
+
+Tick "With the trapper" under "New net" to play against him. No die fits a strand that he has tarred. The *shortfall* is the fewest empty slots on any cut that uses no tarred strand, and there's a *way out* while that's no more than the bites left in the game. Ties go to the strand that Tab reaches first.
+
+1. Before turn 1, he tars the first strand beside the lion that some cheapest cut does without.
+2. As each of turns 1 to 9 begins, he eyes one untarred strand that has no die. Of those whose tarring would raise the shortfall but leave a way out, it's the one that would raise it most. If there's none, he eyes nothing.
+3. One die on that strand saves it, and he eyes no other that turn.
+4. Otherwise he tars it as the turn ends, unless that would leave no way out in the turns to come. Then he holds back.
+
+- A tarred strand loses its chalk and takes none, though the red path may run along it.
+- The cheapest cut and the stars ignore tar. A loser's nearest cut uses no tarred strand, and the dice short are the shortfall.
+- The box starts as the current game is. His games are counted apart, and the record's lines follow the box.
+- "Retry this net" and "Next net" keep him, and a retry starts his tarring afresh. His first tar alone doesn't make a game under way.
+- A link such as ?net=great-5-trapper has him, on the strands of great-5. A reload or Back keeps the tar and his eye.
+- A first visit, and old saves, links and records, have no trapper.
 
 ## The rules that it keeps
 
