@@ -18,8 +18,8 @@ fn effort(need: Need, dice: List<Face>) -> F64 {
 pub fn choose(game: Game) -> Choice {
   if game.bites_left == 0 { return :end_turn }
   efforts = List.filled_by(game.strands.size, at => effort(game.strands[at].need, game.bites[at]))
-  plan =
-    cheapest_at_prices(game.strands, efforts.map(dice => u16((dice * 10.0).to_int_clamped(0, 999))))
+  prices = efforts.map(dice => u16((dice * 10.0).to_int_clamped(0, 999)))
+  plan = cheapest_at_prices(game.strands, prices, []) else panic("there's no cut")
   var options = List<(Bool, F64, Choice)>()
   for place, die in game.hand {
     face = die else continue

@@ -17,6 +17,10 @@ spec fn price_around(strands: [Strand], prices: [u16], region: Region) -> Int {
     .sum(at => if strands[at].leaves(region) { Int(prices[at]) } else { 0 })
 }
 
+pub spec fn spares(cut: [Int], spared: [Int]) -> Bool {
+  every at in spared { not cut.has(at) }
+}
+
 // The positions of some strands that free the lion, and how many dice they come to.
 pub data Cut { strands: List<Int>, dice: Int }
 
@@ -39,39 +43,61 @@ pub fn cheapest_cut(strands: [Strand]) -> Cut {
     if frees_lion(strands, other) { result.dice <= printed_dice(strands, other) }
   }
 
-  cheapest_at_prices(strands, strands.map(strand => u16(strand.need.count)))
+  prices = strands.map(strand => u16(strand.need.count))
+  cheapest_at_prices(strands, prices, []) else panic("a net had no cut")
 }
 
 // Any cut leaves the lion in some region, and has to include that region's border. There are only
-// a few thousand regions, so this tries them all.
-pub fn cheapest_at_prices(strands: [Strand], prices: [u16]) -> Cut {
+// a few thousand regions, so this tries them all. It's none if every cut needs a spared strand.
+pub fn cheapest_at_prices(strands: [Strand], prices: [u16], spared: [Int]) -> Cut? {
   require prices.size == strands.size
-  claim frees_lion(strands, result.strands)
-  claim every at in result.strands { 0 <= at < strands.size }
-  claim result.dice == price_of(prices, result.strands)
-  claim every other: List<Int> {
-    if frees_lion(strands, other) { result.dice <= price_of(prices, other) }
+  require every at in spared { 0 <= at < strands.size }
+  claim if spared.is_empty() { result is not none }
+  claim if result is some(cut) {
+    frees_lion(strands, cut.strands)
+      and spares(cut.strands, spared)
+      and cut.dice == price_of(prices, cut.strands)
+      and every at in cut.strands { 0 <= at < strands.size }
   }
 
-  var best: Region = 0
-  var lowest = border_price(strands, prices, best)
-  for region in 1..region_count {
-    invariant lowest == price_around(strands, prices, best)
-    invariant every tried: Region {
-      if tried < region { lowest <= price_around(strands, prices, tried) }
+  claim every other: List<Int> {
+    if frees_lion(strands, other) and spares(other, spared) {
+      result is some(cut) and cut.dice <= price_of(prices, other)
+    }
+  }
+
+  var best: Region? = none
+  var lowest = 0
+  for region in 0..region_count {
+    invariant if best is some(found) {
+      is_clear_of(strands, spared, found) and lowest == price_around(strands, prices, found)
     }
 
+    invariant every tried: Region {
+      if tried < region and is_clear_of(strands, spared, tried) {
+        best is not none and lowest <= price_around(strands, prices, tried)
+      }
+    }
+
+    if not is_clear_of(strands, spared, Region(region)) { continue }
     price = border_price(strands, prices, Region(region))
-    if price < lowest { (best, lowest) = (Region(region), price) }
+    if best is none or price < lowest { (best, lowest) = (Region(region), price) }
   }
 
   prove every other: List<Int> {
-    if frees_lion(strands, other) { lowest <= price_of(prices, other) }
+    if frees_lion(strands, other) and spares(other, spared) {
+      best is not none and lowest <= price_of(prices, other)
+    }
   } by {
-    includes_a_border(strands, prices, other)
+    includes_a_border(strands, prices, spared, other)
   }
 
-  Cut { strands: border(strands, best), dice: lowest }
+  Cut { strands: border(strands, try best), dice: lowest }
+}
+
+// Whether a region's border has none of the spared strands.
+fn is_clear_of(strands: [Strand], spared: [Int], region: Region) -> Bool {
+  spared.all(at => not strands[at].leaves(region))
 }
 
 pub fn border(strands: [Strand], region: Region) -> List<Int> {
@@ -103,14 +129,17 @@ fn border_price(strands: [Strand], prices: [u16], region: Region) -> Int {
   total
 }
 
-proof fn includes_a_border(strands: [Strand], prices: [u16], cut: [Int]) {
+proof fn includes_a_border(strands: [Strand], prices: [u16], spared: [Int], cut: [Int]) {
   require prices.size == strands.size and max(strands.size, cut.size) <= Size.max_items()
-  require frees_lion(strands, cut)
+  require every at in spared { 0 <= at < strands.size }
+  require frees_lion(strands, cut) and spares(cut, spared)
   claim any region: Region {
-    price_around(strands, prices, region) <= price_of(prices, cut)
+    is_clear_of(strands, spared, region)
+      and price_around(strands, prices, region) <= price_of(prices, cut)
   }
 
   if find_hold(strands, cut) is :loose(region) {
+    prove is_clear_of(strands, spared, region)
     prove price_around(strands, prices, region) <= price_of(prices, cut)
   }
 }

@@ -47,8 +47,8 @@ pub fn nearest_cut(game: Game) -> Cut {
   }
 
   prove every cut: List<Int> { 0 <= filled_slots(game, cut) < empty_slot_price }
-  strands = cheapest_at_prices(game.strands, prices).strands
-  Cut { dice: game.dice_missing_from(strands), strands }
+  cut = cheapest_at_prices(game.strands, prices, []) else panic("a net had no cut")
+  Cut { dice: game.dice_missing_from(cut.strands), strands: cut.strands }
 }
 
 pub fn bites_to_come(game: Game) -> Int {
