@@ -16,6 +16,7 @@ pub type Night {
 }
   claim is_playable(@level, @game.strands)
   claim every at in @chalk { 0 <= at < @game.strands.size }
+  claim every at in @chalk { not @game.tarred().has(at) }
   // A night stays on its net.
   claim every method {
     @level == old @level and @number == old @number and @game.strands == old @game.strands
@@ -82,8 +83,14 @@ pub fn Night.reroll(edit self) -> Bool {
 
 pub fn Night.end_turn(edit self) -> Bool {
   claim (result, @game) == after_end_turn(old @game)
+  claim every at: Int {
+    @chalk.has(at) == (old @chalk.has(at) and not @game.tarred().has(at))
+  }
 
-  @game.end_turn()
+  is_accepted = @game.end_turn()
+  tarred = @game.tarred()
+  @chalk.retain(at => not tarred.has(at))
+  is_accepted
 }
 
 spec fn after_bite(game: Game, place: Int, strand: Int) -> (Bool, Game) {
@@ -107,6 +114,7 @@ spec fn after_end_turn(game: Game) -> (Bool, Game) {
 pub fn Night.toggle_chalk(edit self, strand: Int) {
   require 0 <= strand < @game.strands.size
 
+  if @game.tarred().has(strand) { return }
   if @chalk.has(strand) { @chalk.retain(other => other != strand) } else { @chalk.push(strand) }
 }
 

@@ -2,7 +2,7 @@ import json
 import test_tabs { wait }
 import ./helpers { end_turn, hand, open_sample }
 import ./rules/net { End }
-import ./rules/samples { strand }
+import ./rules/samples { sample_game, strand }
 
 // This is what the first release saved, on the second turn of a game on the sample net.
 const first_save = `{"level":"snare","number":1,"game":{"strands":[`
@@ -21,6 +21,7 @@ const first_save = `{"level":"snare","number":1,"game":{"strands":[`
 test "a game that the first release saved carries on" {
   night = json.decode<Night>(first_save)
   expect night.game.hand == [none, 2, 3] and night.game.broken() == [2] and night.chalk == [4]
+  expect not night.game.has_trapper()
 }
 
 // Whether that save is still read once a piece of it has been replaced.
@@ -45,6 +46,36 @@ test "a saved game can't have more bites, or fewer, than its turns and its hand 
 test "saved chalk has to be on strands of the net" {
   expect is_read_with(`"chalk":[4]`, `"chalk":[0,6]`)
   expect not is_read_with(`"chalk":[4]`, each(`"chalk":[4,99]`, `"chalk":[7]`, `"chalk":[-1]`))
+}
+
+test "a tarred strand loses its chalk, and takes none" {
+  var night = Night(:snare, 1, sample_game([], has_trapper: true))
+  for at in [0, 2, 6, 4] { night.toggle_chalk(at) }
+  expect night.chalk == [2, 6, 4]
+  expect night.end_turn() and night.chalk == [2, 4]
+  expect json.decode<Night>(json.encode(night)) == night
+}
+
+fn is_read_with_trapper(trapper: Str) -> Bool {
+  is_read_with(`"rerolls_left":2`, `"rerolls_left":2,"trapper":` + trapper)
+}
+
+// That save has dice on strands 2 and 6, and chalk on 4.
+test is_read_with_trapper {
+  `{"tarred":[0],"target":3,"deed":{"held_back":6}}` => true
+  `{"tarred":[0],"target":6}`                        => true
+  `{"tarred":[6]}`                                   => false
+  `{"tarred":[4]}`                                   => false
+  `{"tarred":[7]}`                                   => false
+  `{"tarred":[0],"target":0}`                        => false
+  `{"target":-1}`                                    => false
+  `{"deed":{"tarred":7}}`                            => false
+}
+
+test "a save isn't read if its tar alone would hold the lion" {
+  saved = json.encode(Night(:snare, 1, sample_game([], has_trapper: true)))
+  expect json.try_decode<Night>(saved.replace(`"tarred":[0]`, `"tarred":[0,2]`)) is not none
+  expect json.try_decode<Night>(saved.replace(`"tarred":[0]`, `"tarred":[0,2,5]`)) is none
 }
 
 // Whether a save is read that's on the first turn of a snare, whose strands have these ends.

@@ -1,5 +1,5 @@
 // The search for the cheapest way to free the lion.
-import ./freedom { find_hold, frees_lion, is_tether, no_way_out }
+import ./freedom { find_hold, frees_lion, is_free, is_tether, more_cuts_free_him_too, no_way_out }
 import ./net { End, Region, Strand, region_count }
 
 pub spec fn printed_dice(strands: [Strand], cut: [Int]) -> Int {
@@ -19,6 +19,19 @@ spec fn price_around(strands: [Strand], prices: [u16], region: Region) -> Int {
 
 pub spec fn spares(cut: [Int], spared: [Int]) -> Bool {
   every at in spared { not cut.has(at) }
+}
+
+pub fn can_be_cut_sparing(strands: [Strand], spared: [Int]) -> Bool {
+  claim result == any cut: List<Int> { frees_lion(strands, cut) and spares(cut, spared) }
+
+  others = List.filled_by(strands.size, at => Int(at)).filter(at => not spared.has(at))
+  prove every cut: List<Int> {
+    if frees_lion(strands, cut) and spares(cut, spared) { frees_lion(strands, others) }
+  } by {
+    more_cuts_free_him_too(strands, cut, others)
+  }
+
+  is_free(strands, others)
 }
 
 // The positions of some strands that free the lion, and how many dice they come to.

@@ -1,8 +1,10 @@
 // One night's gnawing: the turns, the dice and the bites.
 import json { Json }
+import ./cuts { can_be_cut_sparing }
 import ./freedom { frees_lion, is_free }
 import ./need { Face }
 import ./net { Strand }
+import ./trapper { Trapper, arrive, has_way_out }
 
 pub const turn_count = 10
 pub const dice_per_turn = 3
@@ -25,6 +27,7 @@ pub type Game {
   pub readonly bites_left: Int where 0 <= it <= bites_per_turn,
   pub readonly rerolls_left: Int where 0 <= it <= reroll_count,
   rolls: Rolls,
+  pub readonly trapper: Trapper? = none,
 }
   claim @bites.size == @strands.size
   claim every at in 0..@strands.size { @strands[at].need.allows(@bites[at]) }
@@ -37,6 +40,18 @@ pub type Game {
   claim every place in 0..@hand.size {
     @hand[place] is none
       or @hand[place] == @rolls.get(3 * throws_after(@turns_done, @rerolls_left) + place)
+  }
+  // No strand has both tar and a die, and some cut has no tar.
+  claim if @trapper is some(him) {
+    can_be_cut_sparing(@strands, him.tarred)
+      and every at in him.tarred { 0 <= at < @bites.size and @bites[at].is_empty() }
+  }
+  // He eyes only an untarred strand, and none after turn 9.
+  claim if @trapper is some(him) and him.target is some(at) {
+    0 <= at < @bites.size and not him.tarred.has(at) and @turns_done < 9
+  }
+  claim if @trapper is some(him) and him.deed is some(:tarred(at) | :held_back(at)) {
+    0 <= at < @bites.size
   }
   claim every method { @rolls == old @rolls }
   // Placed dice never move, and the net never changes under them.
@@ -51,6 +66,18 @@ pub type Game {
   }
   // Nothing gives back a reroll.
   claim every method { @rerolls_left <= old @rerolls_left }
+  // The trapper neither comes nor goes, and he does nothing in the middle of a turn.
+  claim every method { (@trapper is none) == (old @trapper is none) }
+  claim every method {
+    if @turns_done == old @turns_done { @trapper == old @trapper }
+  }
+  // Tar never comes off. It goes only on the strand that he has eyed, and leaves a way out.
+  claim every method {
+    @tarred() == old @tarred()
+      or (old @eyed() is some(at)
+        and @tarred() == old @tarred() + [at]
+        and has_way_out(self, @tarred(), 2 * (10 - @turns_done)))
+  }
   // Once it's over, it stays as it ended.
   claim every pub method {
     if old @status() != :playing { identical(self, old self) }
@@ -70,15 +97,16 @@ pub spec fn keeps_bites(before: [List<Face>], after: [List<Face>]) -> Bool {
   }
 }
 
-pub fn Game.new(take strands: List<Strand>, take rolls: Rolls) -> Game {
+pub fn Game.new(take strands: List<Strand>, take rolls: Rolls, has_trapper: Bool = false) -> Game {
   claim never panics
   claim result.strands == strands and result.rolls == rolls
   claim result.turns_done == 0 and result.bites_left == 2 and result.rerolls_left == 3
   claim every dice in result.bites { dice.is_empty() }
+  claim result.has_trapper() == has_trapper
 
   bites = List.filled(strands.size, List<Face>())
   hand = dice_of_throw(rolls, 0)
-  Game {
+  var game = Game {
     strands,
     bites,
     hand,
@@ -87,6 +115,21 @@ pub fn Game.new(take strands: List<Strand>, take rolls: Rolls) -> Game {
     rerolls_left: reroll_count,
     rolls,
   }
+
+  if has_trapper { game.trapper = arrive(game) }
+  game
+}
+
+pub fn Game.has_trapper(self) -> Bool { @trapper is not none }
+
+pub fn Game.tarred(self) -> List<Int> {
+  if @trapper is some(him) { him.tarred } else { [] }
+}
+
+// The strand that the trapper means to tar as this turn ends.
+pub fn Game.eyed(self) -> Int? {
+  at = try (try @trapper).target
+  if @bites[at].is_empty() and @status() == :playing { at } else { none }
 }
 
 pub fn Game.dice_missing(self, strand: Int) -> Int {
@@ -151,15 +194,20 @@ pub fn Game.dice_placed(self) -> Int { @bites.sum(dice => dice.size) }
 pub fn Game.throws(self) -> Int { @turns_done + reroll_count - @rerolls_left }
 
 pub fn Game.fits(self, face: Face, strand: Int) -> Bool {
-  // No die that could help to finish a strand is turned away.
+  claim if @tarred().has(strand) { not result }
+
+  // No die that could help to finish an untarred strand is turned away.
   claim every rest: [Face] {
     if 0 <= strand < @strands.size
+        and not @tarred().has(strand)
         and need.is_met(@strands[strand].need, @bites[strand] + [face] + rest) {
       result
     }
   }
 
-  0 <= strand < @strands.size and @strands[strand].need.allows(@bites[strand] + [face])
+  0 <= strand < @strands.size
+    and not @tarred().has(strand)
+    and @strands[strand].need.allows(@bites[strand] + [face])
 }
 
 // Moves a die from the hand to a strand. Like the other moves, it returns false if it's refused.
@@ -215,6 +263,7 @@ pub fn Game.end_turn(edit self) -> Bool {
 
   if @status() != :playing { return false }
   next_throw = @throws() + 1
+  @trapper = @trapper.map(him => him.after_turn(self))
   @turns_done += 1
   @bites_left = bites_per_turn
   @hand = if @turns_done < turn_count { dice_of_throw(@rolls, next_throw) } else { [] }

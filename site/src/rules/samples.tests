@@ -31,6 +31,6 @@ pub fn sample_strands() -> List<Strand> {
 }
 
 // A game on that net whose dice come up as given, three to a throw, and then all as fours.
-pub fn sample_game(first_rolls: [Face]) -> Game {
-  Game(sample_strands(), List.filled_by(roll_count, at => first_rolls.get(at) else 4))
+pub fn sample_game(first_rolls: [Face], has_trapper: Bool = false) -> Game {
+  Game(sample_strands(), List.filled_by(roll_count, at => first_rolls.get(at) else 4), has_trapper)
 }
