@@ -19,7 +19,7 @@ pub fn choose(game: Game) -> Choice {
   if game.bites_left == 0 { return :end_turn }
   efforts = List.filled_by(game.strands.size, at => effort(game.strands[at].need, game.bites[at]))
   prices = efforts.map(dice => u16((dice * 10.0).to_int_clamped(0, 999)))
-  plan = cheapest_at_prices(game.strands, prices, []) else panic("there's no cut")
+  plan = cheapest_at_prices(game.strands, prices, game.tarred()) else panic("there's no cut")
   var options = List<(Bool, F64, Choice)>()
   for place, die in game.hand {
     face = die else continue
@@ -37,9 +37,10 @@ pub fn choose(game: Game) -> Choice {
   if best is some((_, _, bite)) { bite } else { :end_turn }
 }
 
-pub fn played_out(level: Level, number: NetNumber) -> Game {
+pub fn played_out(level: Level, number: NetNumber, has_trapper: Bool = false) -> Game {
   var rng = random.new(-number)
-  var game = Game(weave(level, number), List.filled_by(roll_count, _ => Face(rng.between(1, 6))))
+  rolls = List.filled_by(roll_count, _ => Face(rng.between(1, 6)))
+  var game = Game(weave(level, number), rolls, has_trapper)
   while game.status() == :playing {
     _ = match choose(game) {
       :bite(place, strand) => game.bite(place, strand)

@@ -1,5 +1,5 @@
 // How things stand in a game that's under way.
-import ./cuts { Cut, cheapest_at_prices, price_of, printed_dice }
+import ./cuts { Cut, cheapest_at_prices, price_of, printed_dice, spares }
 import ./freedom { find_hold, frees_lion, is_tether, no_way_out }
 import ./game { Game, bites_per_turn, empty_slots, turn_count }
 import ./net { End, Region, Strand, is_inside, with_knot }
@@ -11,19 +11,24 @@ spec fn filled_slots(game: Game, cut: [Int]) -> Int {
   range_list(0, game.strands.size).sum(at => if cut.has(at) { game.bites[at].size } else { 0 })
 }
 
-// The cut that's missing the fewest dice, given the bites so far. Of several, it's the one with the
-// lowest printed count, so a strand that broke for nothing isn't part of it.
+// A cut that frees the lion and uses no tarred strand.
+pub spec fn is_open(game: Game, cut: [Int]) -> Bool {
+  frees_lion(game.strands, cut) and spares(cut, game.tarred())
+}
+
+// The open cut that's missing the fewest dice, given the bites so far. Of several, it's the one
+// with the lowest printed count, so a strand that broke for nothing isn't part of it.
 pub fn nearest_cut(game: Game) -> Cut {
   claim never panics
-  claim frees_lion(game.strands, result.strands)
+  claim is_open(game, result.strands)
   claim every at in result.strands { 0 <= at < game.strands.size }
   claim result.dice == empty_slots(game, result.strands)
   claim every other: List<Int> {
-    if frees_lion(game.strands, other) { result.dice <= empty_slots(game, other) }
+    if is_open(game, other) { result.dice <= empty_slots(game, other) }
   }
 
   claim every other: List<Int> {
-    if frees_lion(game.strands, other) and empty_slots(game, other) == result.dice {
+    if is_open(game, other) and empty_slots(game, other) == result.dice {
       printed_dice(game.strands, result.strands) <= printed_dice(game.strands, other)
     }
   }
@@ -47,7 +52,7 @@ pub fn nearest_cut(game: Game) -> Cut {
   }
 
   prove every cut: List<Int> { 0 <= filled_slots(game, cut) < empty_slot_price }
-  cut = cheapest_at_prices(game.strands, prices, []) else panic("a net had no cut")
+  cut = cheapest_at_prices(game.strands, prices, game.tarred()) else panic("every cut is tarred")
   Cut { dice: game.dice_missing_from(cut.strands), strands: cut.strands }
 }
 

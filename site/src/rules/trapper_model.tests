@@ -5,6 +5,7 @@ import ./freedom { is_free }
 import ./game { Game, roll_count }
 import ./need { Count, Face }
 import ./net { End, Strand }
+import ./outlook { nearest_cut }
 import ./samples { strand }
 
 type Model { cuts: List<List<Int>>, counts: List<Int>, slots: List<Int>, tarred: List<Int> = [] }
@@ -69,6 +70,7 @@ test "he eyes, tars and holds back as a slow model does, through a whole game" (
       if fits { model.slots[at] -= 1 }
       if fits and eyed == at { eyed = none }
       expect (game.status() == :freed) == (model.shortfall([]) == 0)
+      expect nearest_cut(game).dice == model.shortfall([])
       if game.status() == :freed { return }
       if rng.chance(0.2) { _ = game.reroll() }
       expect game.tarred() == model.tarred and game.eyed() == eyed

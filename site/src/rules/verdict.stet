@@ -3,10 +3,10 @@ import ./cuts { Cut, cheapest_cut, printed_dice }
 import ./freedom { frees_lion, more_cuts_free_him_too }
 import ./game { Game, empty_slots }
 import ./need { is_met }
-import ./outlook { nearest_cut }
+import ./outlook { is_open, nearest_cut }
 
-// `yours` is the cut that freed the lion, or else the one that came nearest to it. Both cuts are
-// counted by what's printed on their strands.
+// `yours` is the cut that freed the lion, or else the one without tar that came nearest to it. Both
+// cuts are counted by what's printed on their strands, and the cheapest ignores tar.
 pub data Verdict { yours: Cut, cheapest: Cut, dice_short: Int }
 
 spec fn is_bitten_through(game: Game, cut: [Int]) -> Bool {
@@ -18,7 +18,7 @@ spec fn is_bitten_through(game: Game, cut: [Int]) -> Bool {
 pub fn judge(game: Game) -> Verdict {
   claim never panics
   claim result.cheapest == cheapest_cut(game.strands)
-  claim frees_lion(game.strands, result.yours.strands)
+  claim is_open(game, result.yours.strands)
   claim every at in result.yours.strands { 0 <= at < game.strands.size }
   claim result.yours.dice == printed_dice(game.strands, result.yours.strands)
 
@@ -31,15 +31,15 @@ pub fn judge(game: Game) -> Verdict {
     }
   }
 
-  // The shortfall is what that cut still lacks, and no cut lacks less.
+  // The shortfall is what that cut still lacks, and no cut without tar lacks less.
   claim result.dice_short == empty_slots(game, result.yours.strands)
   claim every other: List<Int> {
-    if frees_lion(game.strands, other) { result.dice_short <= empty_slots(game, other) }
+    if is_open(game, other) { result.dice_short <= empty_slots(game, other) }
   }
 
   // Win or lose, nobody is charged for a dearer cut than another that was just as near.
   claim every other: List<Int> {
-    if frees_lion(game.strands, other) and empty_slots(game, other) == result.dice_short {
+    if is_open(game, other) and empty_slots(game, other) == result.dice_short {
       result.yours.dice <= printed_dice(game.strands, other)
     }
   }

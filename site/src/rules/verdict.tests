@@ -1,6 +1,7 @@
 import ./bot { played_out }
 import ./need { Face }
 import ./samples { sample_game }
+import ./trapper
 
 // Plays one bite a turn, with the face that each bite asks for.
 fn after_bites(bites: [(Face, Int)]) -> Game {
@@ -49,4 +50,37 @@ test "in whole games, only a win earns stars, and nobody beats the cheapest cut"
     verdict = judge(game)
     expect (verdict.stars() > 0) == (game.status() == :freed) and verdict.extra_dice() >= 0
   }
+}
+
+test "a loser's nearest cut goes round the tar, and the cheapest cut doesn't" {
+  var game = sample_game([], has_trapper: true)
+  while game.end_turn() {}
+  expect judge(game) == Verdict {
+    yours: Cut { strands: [1, 3, 4, 5], dice: 9 },
+    cheapest: Cut { strands: [2, 4, 6], dice: 4 },
+    dice_short: 9,
+  }
+}
+
+test "losing a strand to tar can cost a star" {
+  var game = sample_game([1, 1, 1, 6, 1, 1, 3, 5, 1, 2, 4], has_trapper: true)
+  for (first, second) in [(2, 1), (1, 1), (3, 3)] {
+    expect game.end_turn() and game.bite(0, first) and game.bite(1, second)
+  }
+
+  verdict = judge(game)
+  expect verdict.yours == Cut { strands: [1, 2, 3], dice: 6 } and verdict.stars() == 2
+}
+
+test "against the trapper, a player who minds the tar can still win the largest nets" {
+  set_time_limit(2m)
+  var wins = 0
+  for number in 1..=12 {
+    game = played_out(:great, number, has_trapper: true)
+    verdict = judge(game)
+    expect verdict.dice_short == trapper.shortfall(game, game.tarred())
+    if verdict.stars() > 0 { wins += 1 }
+  }
+
+  expect 0 < wins < 12
 }
