@@ -23,6 +23,10 @@ pub fn make_move(edit night: Night, move: Move) -> Bool {
 // Opens the page on the net in rules/samples.tests, with dice that come up as given.
 pub fn open_sample(rolls: [Face]) -> BrowserTab { open_night(Night(:snare, 1, sample_game(rolls))) }
 
+pub fn open_trapped(rolls: [Face]) -> BrowserTab {
+  open_night(Night(:snare, 1, sample_game(rolls, has_trapper: true)))
+}
+
 // The same, on a net that a link can name.
 pub fn open_woven(level: Level, number: NetNumber, rolls: [Face]) -> BrowserTab {
   game = Game(weave(level, number), List.filled_by(roll_count, at => rolls.get(at) else 4))

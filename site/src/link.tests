@@ -12,8 +12,8 @@ import ./rules/net { End }
 import ./rules/samples { sample_game }
 import ./rules/weave { weave }
 
-test "a net's name reads back" (level: Level, number: NetNumber) {
-  expect parse(write(level, number)) == some((level, number))
+test "a net's name reads back" (level: Level, number: NetNumber, has_trapper: Bool) {
+  expect parse(write(level, number, has_trapper)) == Link { level, number, has_trapper }
 }
 
 // These spell a net without the page's words or its saved form, so that those are free to change.
@@ -42,8 +42,8 @@ fn spell_pattern(pattern: Pattern) -> Text {
 fn fingerprint(size: Str, first: Int, last: Int) -> Text {
   var spelled = ""
   for linked in first..=last {
-    (level, number) = parse("{size}-{linked}") else panic("a link no longer opens")
-    for strand in weave(level, number) {
+    named = parse("{size}-{linked}") else panic("a link no longer opens")
+    for strand in weave(named.level, named.number) {
       spelled.add("{spell_end(strand.from)} {spell_end(strand.to)} ")
       spelled.add("{strand.need.count} {spell_pattern(strand.need.pattern)}\n")
     }
@@ -91,7 +91,7 @@ fn share_with_friend(mine: BrowserTab) -> Text {
 }
 
 test "a shared link names the net that you're on, whatever its size and number" with test_tabs {
-  name = "{each("snare", "net", "great")}-{each(1, 5, 123_456, 999_999)}"
+  name = "{each("snare", "net", "great")}-{each(1, 5, 123_456, 999_999)}{each("", "-trapper")}"
   expect share_with_friend(open_tab("/?net={name}")) == "net={name}"
 }
 

@@ -47,19 +47,21 @@ pub fn Night.new(level: Level, number: NetNumber, take game: Game) -> Night {
 pub fn any_number() -> NetNumber { NetNumber(1 + Random.below(max_net_number)) }
 
 // The number settles the net, but the dice are always new.
-pub fn deal(level: Level, number: NetNumber) -> Night {
+pub fn deal(level: Level, number: NetNumber, has_trapper: Bool) -> Night {
   claim result.level == level and result.number == number
   claim result.game.strands == weave(level, number)
-  claim last roll_all returned rolls and result.game == Game(result.game.strands, rolls)
+  claim last roll_all returned rolls
+    and result.game == Game(result.game.strands, rolls, has_trapper)
 
-  Night(level, number, Game(weave(level, number), roll_all()))
+  Night(level, number, Game(weave(level, number), roll_all(), has_trapper))
 }
 
 pub fn Night.retried(self) -> Night {
   claim result.level == @level and result.number == @number
-  claim last roll_all returned rolls and result.game == Game(@game.strands, rolls)
+  claim last roll_all returned rolls
+    and result.game == Game(@game.strands, rolls, @game.has_trapper())
 
-  Night(@level, @number, Game(@game.strands, roll_all()))
+  Night(@level, @number, Game(@game.strands, roll_all(), @game.has_trapper()))
 }
 
 // Whether the player would lose anything if this gave way to another game.

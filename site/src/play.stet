@@ -5,7 +5,7 @@ import widgets/dialog
 import widgets/toasts
 import ./board/layout { Layout, Shape }
 import ./coach { Remark }
-import ./link
+import ./link { Link }
 import ./night { Night, any_number, deal }
 import ./record
 import ./rules/outlook { Plan, slack_strands, weigh_plan }
@@ -40,6 +40,7 @@ pub live held_face = if @held is some(place) { @game.die(place) } else { none }
 pub live strands = @game.strands
 pub live level = @tonight.level
 pub live number = @tonight.number
+pub live has_trapper = @game.has_trapper()
 pub live layout = Layout(@strands, @level.sides, @shape, @number)
 pub live slack = slack_strands(@game)
 pub live chalked = @tonight.chalk.filter(at => @status == :playing and not @game.broken().has(at))
@@ -61,8 +62,10 @@ fn first_night() -> Night {
   }
 
   named = link.parse(router.query("net") else "") else return resume_or_deal()
-  if resume() is some(kept) and kept.is_under_way() { kept } else { deal(named.0, named.1) }
+  if resume() is some(kept) and kept.is_under_way() { kept } else { deal_link(named) }
 }
+
+fn deal_link(named: Link) -> Night { deal(named.level, named.number, named.has_trapper) }
 
 // A link is used up as soon as it's read, so that a reload carries on with the game on the table.
 task follow_link {
@@ -74,7 +77,7 @@ task follow_link {
   }
 
   // Otherwise first_night has dealt the link's net already.
-  if @tonight.is_under_way() { offer_link(deal(named.0, named.1)) }
+  if @tonight.is_under_way() { offer_link(deal_link(named)) }
 }
 
 action offer_link(linked: Night) {
@@ -92,7 +95,7 @@ action offer_link(linked: Night) {
 
 fn resume() -> Night? { json.try_decode<Night>(try Storage.get(:tab, storage_key)) }
 
-fn resume_or_deal() -> Night { resume() else deal(:net, any_number()) }
+fn resume_or_deal() -> Night { resume() else deal(:net, any_number(), false) }
 
 task save {
   restart on @tonight
@@ -192,7 +195,7 @@ pub fn end_turn() {
 // This is called only after a move that was accepted, so it sees each ending once.
 fn notice_ending() {
   ended = @outcome else return
-  record.add_game(@level, ended.stars())
+  record.add_game(@level, @has_trapper, ended.stars())
   sound.make(if @status == :freed { :fanfare } else { :lament })
 
   // Several cuts may tie for cheapest, and then the player's own is the one to show first.

@@ -42,7 +42,7 @@ pub view Ending(verdict: Verdict) {
       <button
         class="primary"
         disabled={play.settle.running}
-        on.click={play.start(deal(play.level, any_number()))}
+        on.click={play.start(deal(play.level, any_number(), play.has_trapper))}
       >
         "Next net"
         <Icon name={icons.arrow_right}/>

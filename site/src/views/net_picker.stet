@@ -13,8 +13,10 @@ table blurb(level: Level) -> Str {
 }
 
 pub view NetPicker(on.close) {
+  var has_trapper = play.has_trapper
+
   fn choose(level: Level) {
-    play.start(deal(level, any_number()))
+    play.start(deal(level, any_number(), @has_trapper))
     on.close()
   }
 
@@ -22,6 +24,7 @@ pub view NetPicker(on.close) {
     <div class="picker">
       <h2 id="choose">"Choose a fresh net"</h2>
       if play.tonight.is_under_way() { <p>{words.giving_up}</p> }
+      <label><input type="checkbox" checked={edit @has_trapper}/>"With the trapper"</label>
       for level in Level.all {
         <button
           id="level-{level.name}"
@@ -31,7 +34,7 @@ pub view NetPicker(on.close) {
         >
           <strong>{level.title}</strong>
           <span>"{level.stakes} stakes, {blurb(level)}"</span>
-          <small>{record.summary(level)}</small>
+          <small>{record.summary(level, @has_trapper)}</small>
         </button>
       }
       <button on.click={on.close()}>"Back to the net"</button>

@@ -10,7 +10,8 @@ import ./net_picker { NetPicker }
 action share() {
   skip if running
 
-  address = "{window.origin}{window.location.pathname}?net={link.write(play.level, play.number)}"
+  name = link.write(play.level, play.number, play.has_trapper)
+  address = "{window.origin}{window.location.pathname}?net={name}"
   if await Clipboard.write(address) {
     toasts.show("Copied a link to this net. Your friend rolls their own dice.", kind: :success)
   } else {
