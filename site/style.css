@@ -14,6 +14,8 @@
   --chalk: #7fd4ff;
   --glow: #c4ffd4;
   --gold: #ffc94d;
+  --torch: #ff9d3c;
+  --tar: #08070c;
 }
 
 button:not(.plain, .primary, .ghost) { background: #313c6b; color: #fff; }

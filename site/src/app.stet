@@ -7,6 +7,7 @@ import ./views/ending { Ending }
 import ./views/horizon { Horizon }
 import ./views/planner { Planner }
 import ./views/toolbar { Toolbar }
+import ./views/trapper_line { TrapperLine }
 import ./views/tray { Tray }
 
 view Page() {
@@ -22,6 +23,7 @@ view Page() {
         <Ending verdict={verdict}/>
       } else {
         <Tray/>
+        if play.game.trapper is some(him) { <TrapperLine him={him}/> }
         <Planner/>
       }
     </div>

@@ -1,14 +1,17 @@
-// The line that says what has just happened, and what to do next.
+// The lines that say what has just happened, and what to do next.
 import ./rules/game { Game, turn_count }
 import ./rules/need { Face }
 import ./rules/outlook { slack_strands }
-import ./words { progress }
+import ./rules/trapper { Trapper }
+import ./words { progress, tag_label }
 
 // The last thing that was done to a strand.
 pub type Remark = inspected(Int) | bitten(Int) | refused(Int)
 
 pub fn advice(game: Game, held: Face?, remark: Remark?) -> Text {
   match remark {
+    some(:inspected(strand) | :refused(strand)) if game.tarred().has(strand) =>
+      "That strand is tarred."
     some(:inspected(strand)) if slack_strands(game).has(strand) =>
       "That strand is slack, so cutting it won't help."
     some(:inspected(strand)) => about(game, strand)
@@ -50,3 +53,22 @@ fn next_step(game: Game, held: Face?) -> Text {
   if game.turns_done > 0 { return "Pick a die, then a strand to bite." }
   "Cut every path from the lion to the red stakes. Pick a die, then a strand to bite."
 }
+
+pub fn trapper_news(game: Game, him: Trapper) -> Text {
+  if him.target is some(strand) and not game.bites[strand].is_empty() {
+    return "Your bite put the trapper off {quoted(game, strand)}."
+  }
+
+  gaze = match game.eyed() {
+    some(strand) => "The trapper eyes {quoted(game, strand)}. One bite saves it."
+    none => "The trapper eyes nothing."
+  }
+
+  match him.deed {
+    some(:tarred(strand)) => "{gaze} He has just tarred {quoted(game, strand)}."
+    some(:held_back(strand)) => "{gaze} He held back from tarring {quoted(game, strand)}."
+    none => gaze
+  }
+}
+
+fn quoted(game: Game, strand: Int) -> Text { "\"{tag_label(game.strands[strand].need)}\"" }

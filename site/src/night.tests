@@ -1,5 +1,5 @@
 import json
-import test_tabs { wait }
+import test_tabs { css, wait }
 import ./helpers { end_turn, hand, open_sample }
 import ./rules/net { End }
 import ./rules/samples { sample_game, strand }
@@ -22,6 +22,19 @@ test "a game that the first release saved carries on" {
   night = json.decode<Night>(first_save)
   expect night.game.hand == [none, 2, 3] and night.game.broken() == [2] and night.chalk == [4]
   expect not night.game.has_trapper()
+}
+
+test "the page carries that game on with no trapper" with test_tabs {
+  tab = open_sample([])
+  tab.store(:tab, "night", first_save)
+  tab.reload()
+  for turn in 2..=10 {
+    expect tab.is_visible("Turn {turn} of 10") and tab.count(css(".tarred, .eyed")) == 0
+    end_turn(tab)
+  }
+
+  tab.click("New net")
+  expect not tab.is_checked("With the trapper")
 }
 
 // Whether that save is still read once a piece of it has been replaced.

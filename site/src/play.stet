@@ -42,7 +42,11 @@ pub live level = @tonight.level
 pub live number = @tonight.number
 pub live has_trapper = @game.has_trapper()
 pub live layout = Layout(@strands, @level.sides, @shape, @number)
-pub live slack = slack_strands(@game)
+pub live tarred = @game.tarred()
+pub live eyed = @game.eyed()
+
+// A strand that's both tarred and slack is shown as tarred.
+pub live slack = slack_strands(@game).filter(at => not @tarred.has(at))
 pub live chalked = @tonight.chalk.filter(at => @status == :playing and not @game.broken().has(at))
 pub live plan: Plan? = if @chalked.is_empty() { none } else { weigh_plan(@game, @chalked) }
 pub live outcome: Verdict? = if @status == :playing { none } else { judge(@game) }

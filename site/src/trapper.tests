@@ -1,6 +1,8 @@
 // The trapper, as the player meets him on the page.
 import test_tabs { BrowserTab, css, open_tab, wait }
-import ./helpers { bite, end_turn, open_sample, open_trapped, saved_night, tag }
+import ./helpers {
+  advice, bite, dice_on, die, end_turn, go_back, open_sample, open_trapped, saved_night, tag,
+}
 import ./rules/weave { weave }
 
 with test_tabs
@@ -75,4 +77,166 @@ test "a link with anything else after its number is damaged" {
     each("7-trap", "7-", "7trapper", "7-trapper-trapper", "7-Trapper", "trapper", "0-trapper")
   tab = open_tab("/?net=great-{ending}")
   expect tab.is_visible("That link doesn't name a net, so it was ignored.") and not has_trapper(tab)
+}
+
+// The strands that are drawn as tarred or eyed, which their names have to say too.
+fn marked(tab: BrowserTab, class: Str, ending: Str) -> List<Int> {
+  found = List
+    .filled_by(tab.count(css(".tag")), at => Int(at))
+    .filter(at => tab.name_of(tag(at)).ends_with(ending))
+  expect tab.count(css(".tag.{class}")) == found.size
+  for at in found { expect tab.count(css("#strand-{at}.{class}")) == 1 }
+  found
+}
+
+fn tarred(tab: BrowserTab) -> List<Int> {
+  found = marked(tab, "tarred", ". Tarred.")
+  expect tab.count(css(".strand.tarred")) == found.size
+  for at in found {
+    expect tab.count(css("#rope-{at} .tar")) > 0 and tab.count(css("#strand-{at} .crossed")) > 0
+  }
+
+  found
+}
+
+fn eyed(tab: BrowserTab) -> List<Int> { marked(tab, "eyed", ". Eyed.") }
+fn news(tab: BrowserTab) -> Text { tab.texts(css(".trapper-line p")).join("") }
+fn plan_text(tab: BrowserTab) -> Text { tab.texts(css(".planner p")).join("") }
+
+test "a tarred strand takes no die and no chalk" {
+  tab = open_trapped([5, 2, 6])
+  expect tarred(tab) == [0] and eyed(tab) == [6]
+  expect news(tab) == `The trapper eyes "sum 9". One bite saves it. He has just tarred "run".`
+  bite(tab, 0, 0)
+  expect advice(tab) == "That strand is tarred." and tab.is_visible("2 bites left this turn")
+  expect dice_on(tab, 0) == [] and tab.texts(css(".fits .need")) == ["odd", "triple", "sum 9"]
+  tab.click(die(0))
+  expect advice(tab) != "That strand is tarred."
+  tab.click(tag(0))
+  expect advice(tab) == "That strand is tarred." and tab.count(css(".chalked")) == 0
+  tab.click("New net")
+  expect tab.is_checked(box) and not tab.is_visible("This gives up the game that you're playing.")
+}
+
+test "saving each strand that he eyes can win three stars" {
+  tab = open_trapped([5, 2, 6, 6, 4, 3, 1, 3, 3])
+  bite(tab, 0, 6)
+  for _ in 0..2 {
+    expect eyed(tab) == [] and news(tab) == `Your bite put the trapper off "sum 9".`
+    tab.reload()
+  }
+
+  end_turn(tab)
+  expect tarred(tab) == [0] and eyed(tab) == [2]
+  expect news(tab) == `The trapper eyes "a 6". One bite saves it.`
+  bite(tab, 0, 2)
+  bite(tab, 1, 6)
+  end_turn(tab)
+  expect eyed(tab) == [4]
+  bite(tab, 0, 4)
+  expect tab.is_visible("The lion is free!") and tab.count(css(".earned")) == 3
+  tab.click("New net")
+  expect record_lines(tab)[0] == "Freed 1 of 1, 1 with three stars"
+  tab.click(box)
+  expect record_lines(tab)[0] == "No games finished yet"
+}
+
+test "tar takes the chalk off a plan, and the red path runs along it" {
+  tab = open_trapped([])
+  for strand in [2, 4, 6] { tab.click(tag(strand)) }
+  expect plan_text(tab).starts_with("This cut would free him.")
+  tab.click(css("#reroll"))
+  wait(1s)
+  expect eyed(tab) == [6]
+  end_turn(tab)
+  for _ in 0..2 {
+    expect tarred(tab) == [0, 6] and eyed(tab) == [2]
+    expect tab.texts(css(".chalked .need")) == ["a 6", "1s, 2s"]
+    expect tab.count(css("#rope-6.leak")) == 1
+    expect plan_text(tab) == "The red path would still hold him. Your plan lacks 2 dice so far."
+    expect news(tab) == `The trapper eyes "a 6". One bite saves it. He has just tarred "sum 9".`
+    tab.reload()
+  }
+}
+
+test "going back shows the tar and the eye of a later visit" {
+  (tab, later_visit) = (open_trapped([]), open_trapped([]))
+  end_turn(later_visit)
+  go_back(tab, later_visit.stored(:tab, "night"))
+  expect tarred(tab) == [0, 6] and eyed(tab) == [2] and news(tab) == news(later_visit)
+}
+
+test "the stars and the cheapest cut ignore tar" {
+  tab = open_trapped([4, 4, 4, 6, 1, 4, 3, 5, 4, 2, 4, 4])
+  for turn, (first, second) in [(2, 1), (1, 1), (3, 3)] {
+    end_turn(tab)
+    expect eyed(tab).is_empty() == (turn > 0)
+    bite(tab, 0, first)
+    bite(tab, 1, second)
+  }
+
+  expect tab.count(css(".earned")) == 2
+  expect tab.texts(css(".summary"))
+    == ["You freed him on turn 4, after 6 bites. Your cut took 2 dice more than the cheapest."]
+  expect tab.texts(css(".cut strong")) == ["4 dice", "6 dice"]
+  expect tab.texts(css(".shown.tarred .need")) == ["sum 9"]
+}
+
+test "a loser is as short as the tar leaves them, and a retry starts the tarring afresh" {
+  tab = open_trapped([])
+  end_turn(tab)
+  expect tarred(tab) == [0, 6]
+  end_turn(tab)
+  expect news(tab) == `The trapper eyes nothing. He has just tarred "a 6".`
+  for turn in 3..=10 {
+    expect tarred(tab) == [0, 2, 6] and eyed(tab) == []
+    expect turn == 3 or news(tab) == "The trapper eyes nothing."
+    end_turn(tab)
+  }
+
+  expect tab.texts(css(".summary")) == ["You were 9 dice short of freeing him."]
+  expect tab.texts(css(".cut strong")) == ["4 dice", "9 dice"]
+  tab.click(css("#cut-yours"))
+  expect tab.texts(css(".shown .need")) == ["odd", "even", "1s, 2s", "triple"]
+  tab.click("Retry this net")
+  expect tarred(tab) == [0] and eyed(tab) == [6]
+}
+
+test "a tarred strand that goes slack still shows as tarred" {
+  tab = open_trapped([6, 2, 1, 4])
+  bite(tab, 0, 2)
+  bite(tab, 1, 3)
+  end_turn(tab)
+  bite(tab, 0, 3)
+  tab.click(tag(0))
+  expect advice(tab) == "That strand is tarred." and tab.count(css(".slack")) == 0
+}
+
+test "on great-1, he holds back" {
+  tab = open_tab("/?net=great-1-trapper")
+  expect tarred(tab) == [17] and eyed(tab) == [0]
+  end_turn(tab)
+  expect tarred(tab) == [17] and eyed(tab) == [6]
+  expect news(tab).ends_with(`One bite saves it. He held back from tarring "sum 9".`)
+}
+
+test "on great-7, he tars a second strand, and a friend starts with only the first" {
+  tab = open_tab("/?net=great-7-trapper")
+  expect tarred(tab) == [0] and eyed(tab) == [9]
+  end_turn(tab)
+  expect tarred(tab) == [0, 9] and eyed(tab) == []
+  tab.click("Share")
+  expect (tab.copied() else "").ends_with("?net=great-7-trapper")
+  expect tarred(open_tab("/?net=great-7-trapper", browser: "friend")) == [0]
+}
+
+test "without him, nothing is tarred or eyed on any turn" {
+  tab = open_tab("/?net=great-7")
+  for _ in 0..10 {
+    expect tarred(tab) == [] and eyed(tab) == [] and news(tab) == ""
+    end_turn(tab)
+  }
+
+  tab.click("New net")
+  expect not tab.is_checked(box)
 }

@@ -31,6 +31,7 @@ pub view Board() {
           class.leak={play.plan is some(plan) and plan.leak.has(at)}
           class.slack={play.slack.has(at)}
           is_broken={play.game.is_broken(at)}
+          is_tarred={play.tarred.has(at)}
         />
       }
       for end in ends_of(play.strands) key end {

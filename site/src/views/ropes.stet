@@ -3,16 +3,19 @@ import ../board/layout { Rope }
 import ../board/point { Point }
 import ../rules/need { Count }
 
-// A strand is as thick as its count. A broken one is two frayed ends that have sprung apart.
-pub view Strand(rope: Rope, count: Count, is_broken: Bool, ...g) {
+// A strand is as thick as its count. A broken one is two frayed ends that have sprung apart, and
+// a tarred one is smooth, and drips.
+pub view Strand(rope: Rope, count: Count, is_broken: Bool, is_tarred: Bool, ...g) {
   live width = 4.0 + 2.5 * F64(count)
   live line = "M {rope.from.svg()} L {rope.to.svg()}"
 
-  <g class="strand" class.broken={is_broken} ...>
+  <g class="strand" class.broken={is_broken} class.tarred={is_tarred} ...>
     <path class="halo" d={@line}/>
     if is_broken {
       <FrayedEnd from={rope.from} gap={rope.tag} width={@width}/>
       <FrayedEnd from={rope.to} gap={rope.tag} width={@width}/>
+    } else if is_tarred {
+      <Tar rope={rope} width={@width + 4.0}/>
     } else {
       <Cord path={@line} width={@width}/>
     }
@@ -23,6 +26,18 @@ pub view Cord(path: Str, width: F64) {
   <path class="edge" d={path} stroke-width={width + 3.0}/>
   <path class="cord" d={path} stroke-width={width}/>
   <path class="twist" d={path} stroke-width={width}/>
+}
+
+view Tar(rope: Rope, width: F64) {
+  line = "M {rope.from.svg()} L {rope.to.svg()}"
+  drips = List.filled_by(7, at => {
+    "M {rope.from.toward(rope.to, F64(at + 1) / 8.0).svg()} v {width / 2.0 + F64(7 + at * 5 % 9)}"
+  })
+
+  <path class="sheen" d={line} stroke-width={width + 5.0}/>
+  <path class="sheen" d={drips.join(" ")} stroke-width="11"/>
+  <path class="tar" d={line} stroke-width={width}/>
+  <path class="tar" d={drips.join(" ")} stroke-width="7"/>
 }
 
 view FrayedEnd(from: Point, gap: Point, width: F64) {

@@ -55,13 +55,23 @@
   pointer-events: none;
 }
 
+.tag.eyed::before {
+  content: "";
+  position: absolute;
+  inset: calc(-4 * var(--unit));
+  border: calc(6 * var(--unit)) solid var(--torch);
+  border-radius: calc(14 * var(--unit));
+  pointer-events: none;
+}
+
 .tag.slack:not(.over) { scale: 0.8; filter: brightness(0.6); }
 
 .tag.broken { scale: 0.72; background: transparent; box-shadow: none; }
 .broken .need { display: none; }
 .broken .filled { --die: #0d1426; --pip: #aab4d4; }
 
-.tag.over:not(.shown, .broken) { scale: 0.85; background: #8e94a3; }
+.tag.over:not(.shown, .broken) { scale: 0.85; }
+.tag.over:not(.shown, .broken, .tarred) { background: #8e94a3; }
 
 .tag.shown {
   scale: 1;
@@ -71,5 +81,11 @@
 
 .shown .need { display: block; }
 .shown .filled { --die: #a8321e; --pip: #fff; }
+
+.tag.tarred { background: var(--tar); color: #fff; }
+.tag.tarred:not(.shown) { box-shadow: 0 0 0 calc(2.5 * var(--unit)) #b9b3d6; }
+.tag.tarred.shown { color: var(--gold); box-shadow: 0 0 0 calc(5 * var(--unit)) var(--gold), 0 0 calc(30 * var(--unit)) var(--gold); }
+.crossed { background: #ffffff24; box-shadow: none; }
+.crossed :global(svg) { display: block; width: 100%; height: 100%; stroke-width: 3.5; }
 
 @keyframes land { from { scale: 2.2; opacity: 0; } }

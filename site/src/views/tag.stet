@@ -1,4 +1,5 @@
 // The label that hangs on a strand, with a slot for each die that it needs.
+import icons { Icon }
 import ../board/layout { tag_size }
 import ../play
 import ../words
@@ -13,6 +14,9 @@ pub view Tag(at: Int) {
   live fits = play.held_face is some(face) and play.game.fits(face, at)
   live is_unfit = play.held is not none and not @fits
   live name = "From {words.end_name(@strand.from)} to {words.end_name(@strand.to)}"
+  live is_tarred = play.tarred.has(at)
+  live is_eyed = play.eyed == at
+  live mark = if @is_tarred { " Tarred." } else if @is_eyed { " Eyed." } else { "" }
 
   // The second half of a double click mustn't chalk the strand that the first half bit.
   fn click(event: PointerEvent) {
@@ -30,19 +34,23 @@ pub view Tag(at: Int) {
     class.aimed={@fits and play.aimed == at}
     class.chalked={play.chalked.has(at)}
     class.slack={play.slack.has(at)}
+    class.tarred={@is_tarred}
+    class.eyed={@is_eyed}
     style.left="{100.0 * @place.x / @shape.width}%"
     style.top="{100.0 * @place.y / @shape.height}%"
     style.width="{100.0 * @size.x / @shape.width}%"
     style.height="{100.0 * @size.y / @shape.height}%"
     tabindex={if @is_unfit { -1 } else { 0 }}
-    aria-label="{@name}. {words.progress(@strand.need, @dice)}"
+    aria-label="{@name}. {words.progress(@strand.need, @dice)}{@mark}"
     aria-pressed={play.chalked.has(at)}
     on.click={click(event)}
   >
     <span class="need">{words.tag_label(@strand.need)}</span>
     <span class="slots">
       for slot in 0..@strand.need.count {
-        if @dice.get(slot) is some(face) {
+        if @is_tarred {
+          <span class="slot crossed"><Icon name={icons.x}/></span>
+        } else if @dice.get(slot) is some(face) {
           <span class="slot filled"><Die face={face}/></span>
         } else if slot == @dice.size and @strand.need.next_faces(@dice) is [only] {
           <span class="slot forced"><Die face={only}/></span>

@@ -1,0 +1,18 @@
+.trapper-line {
+  display: grid;
+  grid-template-columns: auto 1fr;
+  align-items: center;
+  gap: 0.7rem;
+  min-height: 3.5rem;
+  padding: 0.3rem 1rem;
+  border: 2px solid #ffffff1c;
+  border-radius: 18px;
+  color: var(--haze);
+}
+
+.eyeing { border-color: #ff9d3c88; color: var(--torch); }
+p { margin: 0; color: #fff; line-height: 1.35; }
+
+@media (orientation: portrait), (max-height: 32rem) {
+  .trapper-line { min-height: 2.4rem; padding: 0 0.6rem; border-radius: 12px; font-size: 0.78rem; }
+}
