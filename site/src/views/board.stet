@@ -1,6 +1,7 @@
 // The clearing. Its picture is SVG, and the tags are buttons that lie over that.
-import ../board/layout { noose_radius, tag_size }
+import ../board/layout { noose_radius }
 import ../board/point { Point }
+import ../board/room { Patch, find_room, mouse_size, room_by_tag, tag_patches }
 import ../play
 import ../rules/net { ends_of }
 import ../rules/outlook { nearest_cut }
@@ -45,7 +46,7 @@ pub view Board() {
       if play.status == :freed {
         <g transform="translate({play.layout.place(:lion).svg()})"><Fireflies/></g>
       }
-      <Mouse place={mouse_place()} bite_count={play.game.dice_placed()}/>
+      <Mouse place={mouse_room().center} bite_count={play.game.dice_placed()}/>
     </svg>
     <div role="group" aria-label="Strands">
       for at in 0..play.strands.size { <Tag at={at}/> }
@@ -53,15 +54,16 @@ pub view Board() {
   </div>
 }
 
-// She sits on the tag that she last bit, and before and afterward on the lion.
-fn mouse_place() -> Point {
-  lion = play.layout.place(:lion)
-  if play.status == :freed { return lion + Point(-10.0, -84.0) }
-  paws = lion + Point(52.0, 84.0)
-  if play.status == :caught { return paws }
-  strand = play.last_bitten else return paws
-  height = if play.game.is_broken(strand) { 24.0 } else { tag_size(1).y }
-  play.layout.rope(play.strands, strand).tag - Point(0.0, height / 2.0)
+live tags = tag_patches(play.layout, play.strands)
+
+// She keeps by the tag that she last bit, and before and afterward on the lion.
+fn mouse_room() -> Patch {
+  if play.status == :playing and play.last_bitten is some(strand) {
+    return room_by_tag(play.layout, play.strands, @tags, mouse_size, strand)
+  }
+
+  offset = if play.status == :freed { Point(-6.0, -101.0) } else { Point(56.0, 67.0) }
+  find_room(play.layout.shape, @tags, mouse_size, play.layout.place(:lion) + offset)
 }
 
 live mood: Mood = if play.status == :freed {

@@ -1,8 +1,8 @@
 import ../board/point { Point }
 
-// The mouse stands at `place`, and nibbles each time that `bite_count` changes.
+// The mouse is centered on `place`, within room.stet's `mouse_size`. She nibbles each time that `bite_count` changes.
 pub view Mouse(place: Point, bite_count: Int) {
-  <g class="mouse" style.translate="{place.x}px {place.y}px">
+  <g class="mouse" style.translate="{place.x - 4.0}px {place.y + 17.0}px">
     <g class="nibbling" key={bite_count}>
       <path class="tail" d="M 24 -6 q 20 4 17 -12 q -2 -12 10 -14"/>
       <path class="fur" d="M -14 0 C -14 -32 28 -34 27 -4 Q 26 0 20 0 Z"/>
