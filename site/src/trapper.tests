@@ -240,3 +240,9 @@ test "without him, nothing is tarred or eyed on any turn" {
   tab.click("New net")
   expect not tab.is_checked(box)
 }
+
+test "the rules explain him, even in a game without him" {
+  tab = open_sample([])
+  tab.click("Rules")
+  expect tab.has_text(css(".help"), "No die fits a strand that he has tarred.")
+}

@@ -4,6 +4,7 @@ import ./layout { Layout, Shape, tag_size }
 import ./point { Point }
 
 pub const mouse_size = Point(98.0, 42.0)
+pub const trapper_size = Point(66.0, 76.0)
 
 // A tag swells under the pointer, and has a ring round it when it's chalked.
 const tag_rim = Point(10.0, 10.0)

@@ -27,7 +27,11 @@ test "a figure takes the nearest room, and stays on the board" {
     == Point(200.0, 290.0)
 }
 
-test "the mouse has room by every tag of any net" (level: Level, number: NetNumber, shape: Shape) {
+test "both figures have room by every tag of any net" (
+  level: Level,
+  number: NetNumber,
+  shape: Shape,
+) {
   set_time_limit(2m)
   strands = weave(level, number)
   layout = Layout(strands, level.sides, shape, number)
@@ -35,6 +39,13 @@ test "the mouse has room by every tag of any net" (level: Level, number: NetNumb
   for at, tag in tags {
     mouse = room_by_tag(layout, strands, tags, mouse_size, at)
     expect_clear(mouse, shape, tags)
-    expect gap(mouse, tag) < 150.0
+    trapper = room_by_tag(layout, strands, tags, trapper_size, at)
+    expect_clear(trapper, shape, tags)
+    expect gap(mouse, tag) < 150.0 and gap(trapper, tag) < 150.0
+
+    // She gives way to him, even when he's by the next tag.
+    next = (at + 1) % tags.size
+    taken = tags + [trapper]
+    expect_clear(room_by_tag(layout, strands, taken, mouse_size, next), shape, taken)
   }
 }

@@ -1,7 +1,7 @@
 // The clearing. Its picture is SVG, and the tags are buttons that lie over that.
 import ../board/layout { noose_radius }
 import ../board/point { Point }
-import ../board/room { Patch, find_room, mouse_size, room_by_tag, tag_patches }
+import ../board/room { Patch, find_room, mouse_size, room_by_tag, tag_patches, trapper_size }
 import ../play
 import ../rules/net { ends_of }
 import ../rules/outlook { nearest_cut }
@@ -11,6 +11,7 @@ import ./lion { Lion, Mood }
 import ./mouse { Mouse }
 import ./ropes { Cord, Knot, Stake, Strand }
 import ./tag { Tag }
+import ./trapper_figure { TrapperFigure }
 
 pub view Board() {
   live shape = play.layout.shape
@@ -46,6 +47,9 @@ pub view Board() {
       if play.status == :freed {
         <g transform="translate({play.layout.place(:lion).svg()})"><Fireflies/></g>
       }
+      if play.eyed is some(strand) and @trapper_room is some(room) {
+        <TrapperFigure key={strand} place={room.center} target={@tags[strand].center}/>
+      }
       <Mouse place={mouse_room().center} bite_count={play.game.dice_placed()}/>
     </svg>
     <div role="group" aria-label="Strands">
@@ -56,14 +60,18 @@ pub view Board() {
 
 live tags = tag_patches(play.layout, play.strands)
 
+live trapper_room: Patch? =
+  play.eyed.map(strand => room_by_tag(play.layout, play.strands, @tags, trapper_size, strand))
+
 // She keeps by the tag that she last bit, and before and afterward on the lion.
 fn mouse_room() -> Patch {
+  taken = if @trapper_room is some(room) { @tags + [room] } else { @tags }
   if play.status == :playing and play.last_bitten is some(strand) {
-    return room_by_tag(play.layout, play.strands, @tags, mouse_size, strand)
+    return room_by_tag(play.layout, play.strands, taken, mouse_size, strand)
   }
 
   offset = if play.status == :freed { Point(-6.0, -101.0) } else { Point(56.0, 67.0) }
-  find_room(play.layout.shape, @tags, mouse_size, play.layout.place(:lion) + offset)
+  find_room(play.layout.shape, taken, mouse_size, play.layout.place(:lion) + offset)
 }
 
 live mood: Mood = if play.status == :freed {

@@ -1,5 +1,5 @@
-import test_tabs { BrowserTab, css, wait }
-import ../helpers { bite, end_turn, open_sample, open_woven }
+import test_tabs { BoundingBox, BrowserTab, css, open_tab }
+import ../helpers { bite, end_turn, open_sample, open_trapped, open_woven }
 import ../rules/weave { weave }
 
 with test_tabs
@@ -59,4 +59,36 @@ test "all of the mouse shows at either ending" {
     expect tab.is_visible(css(".ending"))
     expect_in_full_view(tab, ".mouse", width, height)
   }
+}
+
+test "the trapper stands by the tag that he eyes, clear of the tags and the mouse" {
+  set_time_limit(2m)
+  (width, height) = each((1280, 800), (844, 390), (375, 667))
+  tab = open_tab("/?net={each("great-1", "great-7", "snare-2")}-trapper")
+  tab.set_reduced_motion(true)
+  tab.resize(width, height)
+  expect tab.count(css(".eyed")) == 1
+  while tab.count(css(".eyed")) == 1 {
+    expect_in_full_view(tab, ".trapper", width, height)
+    (trapper, eyed) = (tab.bounding_box(css(".trapper")), tab.bounding_box(css(".eyed")))
+    expect not trapper.overlaps(tab.bounding_box(css(".mouse")))
+    reach = eyed.height
+    expect trapper.overlaps(BoundingBox {
+      x: eyed.x - reach,
+      y: eyed.y - reach,
+      width: eyed.width + 2.0 * reach,
+      height: 3.0 * reach,
+    })
+
+    end_turn(tab)
+  }
+}
+
+test "he leaves the net when a bite puts him off, and comes back for the next turn" {
+  tab = open_trapped([5])
+  expect tab.count(css(".trapper .pot")) == 1
+  bite(tab, 0, 6)
+  expect tab.count(css(".trapper")) == 0
+  end_turn(tab)
+  expect tab.count(css(".trapper .pot")) == 1
 }

@@ -42,6 +42,21 @@ pub view Help(on.close) {
           "One within two dice of it earns two, and any other earns one."
         </li>
       </ul>
+      <h3>"The trapper, if you tick his box under New net"</h3>
+      <ul>
+        <li>
+          <strong>"No die fits a strand that he has tarred. "</strong>
+          "It holds the lion for good. He tars one beside the lion before you start."
+        </li>
+        <li>
+          <strong>"On turns 1 to 9, he may eye a strand that has no die. "</strong>
+          "He picks the one that would set you back most. One bite on it saves it, or else he tars it as the turn ends."
+        </li>
+        <li>
+          <strong>"He never tars your last way out. "</strong>
+          "He holds back if you'd have too few bites left for any cut. The stars ignore tar, so losing a strand can cost you some."
+        </li>
+      </ul>
       <h3>"Tags, which take their dice in any order"</h3>
       <div class="examples">
         for at, (wanted, dice) in examples key at {
