@@ -54,7 +54,7 @@ h1 { margin: 0; font-size: 2rem; color: var(--gold); }
     grid-template:
       "masthead" auto
       "horizon" auto
-      "stage" minmax(clamp(26rem, 100svh - 17rem, 128vw), 1fr)
+      "stage" minmax(26rem, 1fr)
       "panel" auto
       / minmax(0, 1fr);
     gap: 0.4rem;
@@ -63,7 +63,23 @@ h1 { margin: 0; font-size: 2rem; color: var(--gold); }
 
   .masthead { display: flex; align-items: center; justify-content: space-between; }
   h1 { font-size: clamp(1rem, 5.4vw, 2rem); white-space: nowrap; }
-  .panel { gap: 0.4rem; }
+  .panel { gap: 0.25rem; }
+}
+
+/* On a short phone the hunters move up beside the title, since a smaller net couldn't be read. */
+@media (orientation: portrait) and (max-height: 50rem) {
+  .table {
+    grid-template:
+      "masthead horizon" auto
+      "stage stage" minmax(25rem, 1fr)
+      "panel panel" auto
+      / auto minmax(0, 1fr);
+    gap: 0.15rem 0.4rem;
+    padding: 0.2rem 0.4rem 0.25rem;
+  }
+
+  .masthead { flex-direction: column; }
+  h1 { font-size: 1rem; line-height: 1; }
 }
 
 @media (orientation: landscape) and (max-height: 32rem) {

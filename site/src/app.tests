@@ -1,6 +1,7 @@
 import test_tabs { BrowserTab, css, open_tab, wait }
-import ./helpers { bite, end_turn, open_sample, saved_night, tag }
+import ./helpers { bite, end_turn, open_sample, open_trapped, saved_night, tag }
 import ./rules/bot
+import ./rules/cuts { cheapest_cut }
 
 with test_tabs
 
@@ -71,7 +72,7 @@ fn autoplay(tab: BrowserTab, moves: Int) {
 
 test "a whole game on a fresh net comes to an ending" {
   set_time_limit(2m)
-  tab = open_tab("/")
+  tab = open_tab(each("/", "/?net=great-7-trapper"))
   autoplay(tab, 33)
   expect tab.is_visible(css(".ending")) and tab.count(css(".tag.shown")) >= 5
 }
@@ -96,7 +97,57 @@ test "on a phone, the largest net and the dice are on the screen together" {
   }
 }
 
+// The board was 416 pixels high on this phone when the page had to be scrolled.
+fn expect_fit_on_small_phone(tab: BrowserTab, parts: Str, count: Int) {
+  expect not tab.overflows_horizontally(css("html"))
+  expect tab.bounding_box(css(".table")).height <= 667.0
+  expect tab.bounding_box(css(".board")).height >= 416.0
+  boxes = tab.bounding_boxes(css("h1, .toolbar, .horizon, .board, {parts}"))
+  expect boxes.size == 4 + count
+  for at, box in boxes {
+    expect box.y >= 0.0 and box.y + box.height <= 667.0
+    expect not boxes[..at].any(other => other.overlaps(box))
+  }
+}
+
+test "on a small phone, the longest lines and a loser's buttons show without scrolling" {
+  set_time_limit(2m)
+  (name, line_count) = each(("great-1", 3), ("great-1-trapper", 4))
+  tab = open_tab("/?net={name}")
+  tab.set_reduced_motion(true)
+  tab.resize(375, 667)
+  expect_fit_on_small_phone(tab, ".hand, .advice, .trapper-line p, .planner p", line_count)
+  for at in cheapest_cut(saved_night(tab).game.strands).strands { tab.click(tag(at)) }
+  for _ in 0..10 {
+    expect tab.has_text(css(".planner"), "This cut would free him.")
+    expect_fit_on_small_phone(tab, ".hand, .advice, .trapper-line p, .planner p", line_count)
+    end_turn(tab)
+  }
+
+  expect_fit_on_small_phone(tab, ".summary, .cut, .again button", 5)
+}
+
+test "on a small phone, the longest refusal and a winner's buttons show without scrolling" {
+  tab = open_trapped([4, 4, 4, 6, 1, 4, 3, 5, 4, 2, 4, 4, 4])
+  tab.set_reduced_motion(true)
+  tab.resize(375, 667)
+  for turn, (first, second) in [(2, 1), (1, 1), (3, 3)] {
+    end_turn(tab)
+    bite(tab, 0, first)
+    if turn == 1 {
+      bite(tab, 2, 1)
+      expect tab.has_text(css(".advice"), "That die won't fit. Needs three dice showing 1, 3 or 5.")
+      expect_fit_on_small_phone(tab, ".hand, .advice, .trapper-line p, .planner p", 4)
+    }
+
+    bite(tab, 1, second)
+  }
+
+  expect_fit_on_small_phone(tab, ".stars, .summary, .cut, .again button", 6)
+}
+
 test "clicking about at random breaks nothing" {
   set_time_limit(2m)
-  open_sample([]).run_random_steps(150)
+  tab = if each(false, true) { open_trapped([]) } else { open_sample([]) }
+  tab.run_random_steps(150)
 }

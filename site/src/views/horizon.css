@@ -34,3 +34,8 @@ span { font-size: 0.95rem; font-style: italic; }
   strong { font-size: 1.1rem; }
   span { font-size: 0.85rem; }
 }
+
+@media (orientation: portrait) and (max-height: 50rem) {
+  svg { height: 2.9rem; }
+  span { font-size: 0.8rem; white-space: nowrap; }
+}

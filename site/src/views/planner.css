@@ -15,5 +15,6 @@ p { margin: 0; color: var(--haze); line-height: 1.35; }
 .leaky { color: #ff9585; }
 
 @media (orientation: portrait), (max-height: 32rem) {
-  .planner { min-height: 2.9rem; padding: 0.2rem 0.6rem; border-radius: 12px; font-size: 0.78rem; }
+  .planner { min-height: 2.2rem; padding: 0 0.6rem; border-radius: 12px; font-size: 0.78rem; }
+  p { line-height: 1.2; }
 }

@@ -7,3 +7,7 @@ button:not(:hover) { background: none; }
   .toolbar { margin: 0; }
   .toolbar span { position: absolute; width: 1px; height: 1px; overflow: hidden; clip-path: inset(50%); }
 }
+
+@media (orientation: portrait) and (max-height: 50rem) {
+  button { min-height: 1.9rem; padding-block: 0; }
+}

@@ -14,5 +14,6 @@
 p { margin: 0; color: #fff; line-height: 1.35; }
 
 @media (orientation: portrait), (max-height: 32rem) {
-  .trapper-line { min-height: 2.4rem; padding: 0 0.6rem; border-radius: 12px; font-size: 0.78rem; }
+  .trapper-line { min-height: 2.2rem; padding: 0 0.6rem; border-radius: 12px; font-size: 0.78rem; }
+  p { line-height: 1.2; }
 }

@@ -27,3 +27,11 @@ p { margin: 0; text-align: center; }
   .throws button { min-height: 2.4rem; padding-block: 0; }
   .advice { grid-area: advice; min-height: 2.5em; font-size: 0.85rem; line-height: 1.25; }
 }
+
+@media (orientation: portrait) and (max-height: 50rem) {
+  .tray { gap: 0.15rem 0.6rem; padding: 0.3rem 0.4rem 0.1rem; border-radius: 12px; }
+  .bites { line-height: 1.2; }
+  .throws { gap: 0.25rem; }
+  .throws button { min-height: 2.15rem; }
+  .advice { font-size: 0.8rem; }
+}
