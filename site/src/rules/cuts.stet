@@ -22,6 +22,8 @@ pub spec fn spares(cut: [Int], spared: [Int]) -> Bool {
 }
 
 pub fn can_be_cut_sparing(strands: [Strand], spared: [Int]) -> Bool {
+  claim terminates
+  claim never panics
   claim result == any cut: List<Int> { frees_lion(strands, cut) and spares(cut, spared) }
 
   others = List.filled_by(strands.size, at => Int(at)).filter(at => not spared.has(at))
@@ -49,6 +51,7 @@ pub fn dice_on(strands: [Strand], cut: [Int]) -> Int {
 }
 
 pub fn cheapest_cut(strands: [Strand]) -> Cut {
+  claim never panics
   claim frees_lion(strands, result.strands)
   claim every at in result.strands { 0 <= at < strands.size }
   claim result.dice == printed_dice(strands, result.strands)
@@ -83,11 +86,11 @@ pub fn cheapest_at_prices(strands: [Strand], prices: [u16], spared: [Int]) -> Cu
   var lowest = 0
   for region in 0..region_count {
     invariant if best is some(found) {
-      is_clear_of(strands, spared, found) and lowest == price_around(strands, prices, found)
+      border_spares(strands, spared, found) and lowest == price_around(strands, prices, found)
     }
 
     invariant every tried: Region {
-      if tried < region and is_clear_of(strands, spared, tried) {
+      if tried < region and border_spares(strands, spared, tried) {
         best is not none and lowest <= price_around(strands, prices, tried)
       }
     }
@@ -108,8 +111,16 @@ pub fn cheapest_at_prices(strands: [Strand], prices: [u16], spared: [Int]) -> Cu
   Cut { strands: border(strands, try best), dice: lowest }
 }
 
-// Whether a region's border has none of the spared strands.
+spec fn border_spares(strands: [Strand], spared: [Int], region: Region) -> Bool {
+  every at in 0..strands.size {
+    if strands[at].leaves(region) { not spared.has(at) }
+  }
+}
+
 fn is_clear_of(strands: [Strand], spared: [Int], region: Region) -> Bool {
+  require every at in spared { 0 <= at < strands.size }
+  claim result == border_spares(strands, spared, region)
+
   spared.all(at => not strands[at].leaves(region))
 }
 
@@ -144,15 +155,14 @@ fn border_price(strands: [Strand], prices: [u16], region: Region) -> Int {
 
 proof fn includes_a_border(strands: [Strand], prices: [u16], spared: [Int], cut: [Int]) {
   require prices.size == strands.size and max(strands.size, cut.size) <= Size.max_items()
-  require every at in spared { 0 <= at < strands.size }
   require frees_lion(strands, cut) and spares(cut, spared)
   claim any region: Region {
-    is_clear_of(strands, spared, region)
+    border_spares(strands, spared, region)
       and price_around(strands, prices, region) <= price_of(prices, cut)
   }
 
   if find_hold(strands, cut) is :loose(region) {
-    prove is_clear_of(strands, spared, region)
+    prove border_spares(strands, spared, region)
     prove price_around(strands, prices, region) <= price_of(prices, cut)
   }
 }

@@ -4,7 +4,10 @@ import ./cuts { can_be_cut_sparing }
 import ./freedom { frees_lion, is_free }
 import ./need { Face }
 import ./net { Strand }
-import ./trapper { Trapper, arrive, has_way_out }
+import ./trapper {
+  Trapper, arrive, has_way_out, is_first_tar, is_right_target, same_net_same_target,
+  same_net_same_ways,
+}
 
 pub const turn_count = 10
 pub const dice_per_turn = 3
@@ -103,6 +106,14 @@ pub fn Game.new(take strands: List<Strand>, take rolls: Rolls, has_trapper: Bool
   claim result.turns_done == 0 and result.bites_left == 2 and result.rerolls_left == 3
   claim every dice in result.bites { dice.is_empty() }
   claim result.has_trapper() == has_trapper
+  claim if result.trapper is some(him) {
+    is_first_tar(strands, him.tarred) and is_right_target(result, him.tarred, 20, him.target)
+  }
+
+  // His first tar takes away no way out, however few the bites.
+  claim every bites: Int {
+    if has_way_out(result, [], bites) { has_way_out(result, result.tarred(), bites) }
+  }
 
   bites = List.filled(strands.size, List<Face>())
   hand = dice_of_throw(rolls, 0)
@@ -116,7 +127,15 @@ pub fn Game.new(take strands: List<Strand>, take rolls: Rolls, has_trapper: Bool
     rolls,
   }
 
-  if has_trapper { game.trapper = arrive(game) }
+  if has_trapper {
+    spec before = game
+    game.trapper = arrive(game)
+    proof same_net_same_ways(before, game)
+    proof if game.trapper is some(him) {
+      same_net_same_target(before, game, him.tarred, 20, him.target)
+    }
+  }
+
   game
 }
 
@@ -128,6 +147,14 @@ pub fn Game.tarred(self) -> List<Int> {
 
 // The strand that the trapper means to tar as this turn ends.
 pub fn Game.eyed(self) -> Int? {
+  claim every at in 0..@strands.size {
+    (result == at)
+      == (@trapper is some(him)
+        and him.target == at
+        and @bites[at].is_empty()
+        and @status() == :playing)
+  }
+
   at = try (try @trapper).target
   if @bites[at].is_empty() and @status() == :playing { at } else { none }
 }
@@ -261,12 +288,24 @@ pub fn Game.end_turn(edit self) -> Bool {
   claim if result { @turns_done == old @turns_done + 1 and @bites_left == 2 }
   claim @bites == old @bites and @rerolls_left == old @rerolls_left
 
+  // The trapper tars the strand that he eyes exactly when that leaves a way out, and then on turns
+  // up to the ninth he looks for another.
+  spec bites_to_come = 2 * (9 - (old @turns_done))
+  claim if old @eyed() is some(at) {
+    @tarred().has(at) == has_way_out(self, old @tarred() + [at], bites_to_come)
+  }
+
+  claim if result and @turns_done < 9 and @trapper is some(him) {
+    is_right_target(old self, him.tarred, bites_to_come, him.target)
+  }
+
   if @status() != :playing { return false }
   next_throw = @throws() + 1
   @trapper = @trapper.map(him => him.after_turn(self))
   @turns_done += 1
   @bites_left = bites_per_turn
   @hand = if @turns_done < turn_count { dice_of_throw(@rolls, next_throw) } else { [] }
+  proof same_net_same_ways(old self, self)
   true
 }
 

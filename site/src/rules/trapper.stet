@@ -1,6 +1,6 @@
 // Which strands the trapper eyes and tars. Game calls on him as it begins, and as each turn ends.
 import json { Json }
-import ./cuts { cheapest_at_prices, price_of, spares }
+import ./cuts { cheapest_at_prices, cheapest_cut, price_of, printed_dice, spares }
 import ./freedom { frees_lion }
 import ./game { Game, bites_per_turn, empty_slots, turn_count }
 import ./net { Strand }
@@ -27,6 +27,8 @@ pub spec fn has_way_out(game: Game, tarred: [Int], bites: Int) -> Bool {
 // The fewest empty slots on such a cut, or none if the tar alone would hold the lion.
 pub fn shortfall(game: Game, tarred: [Int]) -> Int? {
   require every at in tarred { 0 <= at < game.strands.size }
+  claim terminates
+  claim never panics
   claim every bites: Int {
     (result is some(dice) and dice <= bites) == has_way_out(game, tarred, bites)
   }
@@ -38,17 +40,76 @@ pub fn shortfall(game: Game, tarred: [Int]) -> Int? {
 
 // What the shortfall would be if he tarred one more strand.
 pub fn shortfall_with(game: Game, tarred: [Int], strand: Int) -> Int? {
+  require every at in tarred { 0 <= at < game.strands.size }
+  require 0 <= strand < game.strands.size
+  claim terminates
+  claim never panics
+  claim every bites: Int {
+    (result is some(dice) and dice <= bites) == has_way_out(game, tarred + [strand], bites)
+  }
+
   shortfall(game, tarred + [strand])
 }
 
-fn is_beside_lion(strand: Strand) -> Bool { strand.from == :lion or strand.to == :lion }
+// Whether a strand is beside the lion, and some cheapest cut does without it.
+spec fn is_spare(strands: [Strand], at: Int) -> Bool {
+  (strands[at].from == :lion or strands[at].to == :lion) and any cut: List<Int> {
+    frees_lion(strands, cut)
+      and not cut.has(at)
+      and printed_dice(strands, cut) == cheapest_cut(strands).dice
+  }
+}
+
+pub spec fn is_first_tar(strands: [Strand], tarred: [Int]) -> Bool {
+  every at in 0..strands.size {
+    tarred.has(at)
+      == (is_spare(strands, at) and every earlier in 0..at { not is_spare(strands, earlier) })
+  }
+}
+
+// How far tarring a strand would raise the shortfall. It's 0 for one that has tar or a die, or that
+// would leave these bites no way out.
+spec fn threat(game: Game, tarred: [Int], bites: Int, at: Int) -> Int {
+  if tarred.has(at) or not game.bites[at].is_empty() { return 0 }
+  now = shortfall(game, tarred) else return 0
+  raised = shortfall_with(game, tarred, at) else return 0
+  if raised <= bites { raised - now } else { 0 }
+}
+
+// He eyes the first of the greatest threats, if there's any threat at all.
+pub spec fn is_right_target(game: Game, tarred: [Int], bites: Int, target: Int?) -> Bool {
+  match target {
+    none => every at in 0..game.strands.size { threat(game, tarred, bites, at) <= 0 }
+    some(chosen) => 0 <= chosen < game.strands.size
+      and threat(game, tarred, bites, chosen) > 0
+      and every at in 0..game.strands.size {
+        if at < chosen {
+          threat(game, tarred, bites, at) < threat(game, tarred, bites, chosen)
+        } else {
+          threat(game, tarred, bites, at) <= threat(game, tarred, bites, chosen)
+        }
+      }
+  }
+}
 
 // He comes to a game that has no dice on it, where the shortfall is the cheapest cut's count.
 pub fn arrive(game: Game) -> Trapper {
-  cheapest = shortfall(game, [])
+  proved require every dice in game.bites { dice.is_empty() }
+  claim never panics
+  claim is_first_tar(game.strands, result.tarred)
+  claim every at in result.tarred { 0 <= at < game.strands.size }
+  claim has_way_out(game, result.tarred, cheapest_cut(game.strands).dice)
+  claim is_right_target(game, result.tarred, 20, result.target)
+  claim if result.deed is some(:tarred(at) | :held_back(at)) { 0 <= at < game.strands.size }
+
+  prove every cut: List<Int> { empty_slots(game, cut) == printed_dice(game.strands, cut) }
+  cheapest = cheapest_cut(game.strands).dice
   var trapper = Trapper {}
   for at, strand in game.strands {
-    if is_beside_lion(strand) and shortfall(game, [at]) == cheapest {
+    invariant trapper == Trapper {}
+    invariant every earlier in 0..at { not is_spare(game.strands, earlier) }
+
+    if (strand.from == :lion or strand.to == :lion) and shortfall(game, [at]) == cheapest {
       trapper = Trapper { tarred: [at], deed: :tarred(at) }
       break
     }
@@ -60,6 +121,26 @@ pub fn arrive(game: Game) -> Trapper {
 
 // He finishes the turn that `game` is on, and begins the next.
 pub fn Trapper.after_turn(self, game: Game) -> Trapper {
+  require every at in @tarred { 0 <= at < game.strands.size }
+  require if @target is some(at) { 0 <= at < game.strands.size }
+  spec bites_to_come = 2 * (9 - game.turns_done)
+  claim never panics
+  claim if @target is some(at) and game.bites[at].is_empty() {
+    if has_way_out(game, @tarred + [at], bites_to_come) {
+      result.tarred == @tarred + [at] and result.deed == :tarred(at)
+    } else {
+      result.tarred == @tarred and result.deed == :held_back(at)
+    }
+  } else {
+    result.tarred == @tarred and result.deed is none
+  }
+
+  claim if game.turns_done < 8 {
+    is_right_target(game, result.tarred, bites_to_come, result.target)
+  } else {
+    result.target is none
+  }
+
   turns_to_come = turn_count - 1 - game.turns_done
   bites = turns_to_come * bites_per_turn
   var next = Trapper { tarred: @tarred }
@@ -77,9 +158,24 @@ pub fn Trapper.after_turn(self, game: Game) -> Trapper {
 }
 
 fn choose_target(game: Game, tarred: [Int], bites: Int) -> Int? {
+  require every at in tarred { 0 <= at < game.strands.size }
+  claim never panics
+  claim is_right_target(game, tarred, bites, result)
+
   var target: Int? = none
-  var highest = try shortfall(game, tarred)
+  now = try shortfall(game, tarred)
+  var highest = now
   for at, dice in game.bites {
+    invariant every seen in 0..at { threat(game, tarred, bites, seen) <= highest - now }
+    invariant if target is some(chosen) {
+      0 <= chosen < at
+        and highest > now
+        and threat(game, tarred, bites, chosen) == highest - now
+        and every seen in 0..chosen { threat(game, tarred, bites, seen) < highest - now }
+    } else {
+      highest == now
+    }
+
     if tarred.has(at) or not dice.is_empty() { continue }
     if shortfall_with(game, tarred, at) is some(raised) and highest < raised <= bites {
       (target, highest) = (at, raised)
@@ -87,4 +183,33 @@ fn choose_target(game: Game, tarred: [Int], bites: Int) -> Int? {
   }
 
   target
+}
+
+// What he sees depends only on the net and its dice.
+pub proof fn same_net_same_ways(one: Game, other: Game) {
+  require one.strands == other.strands and one.bites == other.bites
+  claim every cut: List<Int> { empty_slots(one, cut) == empty_slots(other, cut) }
+}
+
+pub proof fn same_net_same_target(one: Game, other: Game, tarred: [Int], bites: Int, target: Int?) {
+  require one.strands == other.strands and one.bites == other.bites
+  require tarred.size <= Size.max_items() and every at in tarred { 0 <= at < one.strands.size }
+  require is_right_target(one, tarred, bites, target)
+  claim is_right_target(other, tarred, bites, target)
+
+  same_net_same_ways(one, other)
+  prove every limit: Int {
+    has_way_out(one, tarred, limit) == has_way_out(other, tarred, limit)
+  }
+
+  prove shortfall(one, tarred) == shortfall(other, tarred)
+  prove every at in 0..one.strands.size {
+    threat(one, tarred, bites, at) == threat(other, tarred, bites, at)
+  } by {
+    prove every limit: Int {
+      has_way_out(one, tarred + [at], limit) == has_way_out(other, tarred + [at], limit)
+    }
+
+    prove shortfall_with(one, tarred, at) == shortfall_with(other, tarred, at)
+  }
 }

@@ -1,5 +1,5 @@
 // The closing comparison.
-import ./cuts { Cut, cheapest_cut, printed_dice }
+import ./cuts { Cut, cheapest_cut, printed_dice, spares }
 import ./freedom { frees_lion, more_cuts_free_him_too }
 import ./game { Game, empty_slots }
 import ./need { is_met }
@@ -58,6 +58,28 @@ pub fn judge(game: Game) -> Verdict {
   }
 
   prove is_bitten_through(game, game.broken())
+
+  // A tarred strand has no dice, so tar never stands in a winner's way.
+  prove every cut: List<Int> {
+    if is_bitten_through(game, cut) { spares(cut, game.tarred()) }
+  }
+
+  prove if game.status() == :freed { is_open(game, game.broken()) }
+  prove empty_slots(game, game.broken()) == 0
+  prove empty_slots(game, strands) >= 0
+  prove if game.status() == :freed { empty_slots(game, strands) == 0 }
+  prove if game.status() == :freed { is_bitten_through(game, strands) }
+  prove every other: List<Int> {
+    if frees_lion(game.strands, other) and is_bitten_through(game, other) {
+      is_open(game, other) and empty_slots(game, other) == empty_slots(game, strands)
+    }
+  }
+
+  prove every other: List<Int> {
+    if frees_lion(game.strands, other) and is_bitten_through(game, other) {
+      printed_dice(game.strands, strands) <= printed_dice(game.strands, other)
+    }
+  }
 
   // A cut that's bitten through is among the broken strands, so it's a win.
   prove if is_bitten_through(game, strands) { frees_lion(game.strands, game.broken()) } by {

@@ -1,6 +1,7 @@
 import ../board/point { Point }
 
-// The mouse is centered on `place`, within room.stet's `mouse_size`. She nibbles each time that `bite_count` changes.
+// The mouse is centered on `place`, within room.stet's `mouse_size`. She nibbles each time that
+// `bite_count` changes.
 pub view Mouse(place: Point, bite_count: Int) {
   <g class="mouse" style.translate="{place.x - 4.0}px {place.y + 17.0}px">
     <g class="nibbling" key={bite_count}>
