@@ -30,6 +30,7 @@ pub fn can_be_cut_sparing(strands: [Strand], spared: [Int]) -> Bool {
   prove every cut: List<Int> {
     if frees_lion(strands, cut) and spares(cut, spared) { frees_lion(strands, others) }
   } by {
+    // Any such cut is among the others.
     more_cuts_free_him_too(strands, cut, others)
   }
 

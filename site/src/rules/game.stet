@@ -130,7 +130,6 @@ pub fn Game.new(take strands: List<Strand>, take rolls: Rolls, has_trapper: Bool
   if has_trapper {
     spec before = game
     game.trapper = arrive(game)
-    proof same_net_same_ways(before, game)
     proof if game.trapper is some(him) {
       same_net_same_target(before, game, him.tarred, 20, him.target)
     }

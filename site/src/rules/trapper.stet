@@ -106,7 +106,6 @@ pub fn arrive(game: Game) -> Trapper {
   cheapest = cheapest_cut(game.strands).dice
   var trapper = Trapper {}
   for at, strand in game.strands {
-    invariant trapper == Trapper {}
     invariant every earlier in 0..at { not is_spare(game.strands, earlier) }
 
     if (strand.from == :lion or strand.to == :lion) and shortfall(game, [at]) == cheapest {
@@ -197,19 +196,8 @@ pub proof fn same_net_same_target(one: Game, other: Game, tarred: [Int], bites: 
   require is_right_target(one, tarred, bites, target)
   claim is_right_target(other, tarred, bites, target)
 
-  same_net_same_ways(one, other)
-  prove every limit: Int {
-    has_way_out(one, tarred, limit) == has_way_out(other, tarred, limit)
-  }
-
   prove shortfall(one, tarred) == shortfall(other, tarred)
   prove every at in 0..one.strands.size {
     threat(one, tarred, bites, at) == threat(other, tarred, bites, at)
-  } by {
-    prove every limit: Int {
-      has_way_out(one, tarred + [at], limit) == has_way_out(other, tarred + [at], limit)
-    }
-
-    prove shortfall_with(one, tarred, at) == shortfall_with(other, tarred, at)
   }
 }

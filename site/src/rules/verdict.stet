@@ -64,22 +64,7 @@ pub fn judge(game: Game) -> Verdict {
     if is_bitten_through(game, cut) { spares(cut, game.tarred()) }
   }
 
-  prove if game.status() == :freed { is_open(game, game.broken()) }
-  prove empty_slots(game, game.broken()) == 0
   prove empty_slots(game, strands) >= 0
-  prove if game.status() == :freed { empty_slots(game, strands) == 0 }
-  prove if game.status() == :freed { is_bitten_through(game, strands) }
-  prove every other: List<Int> {
-    if frees_lion(game.strands, other) and is_bitten_through(game, other) {
-      is_open(game, other) and empty_slots(game, other) == empty_slots(game, strands)
-    }
-  }
-
-  prove every other: List<Int> {
-    if frees_lion(game.strands, other) and is_bitten_through(game, other) {
-      printed_dice(game.strands, strands) <= printed_dice(game.strands, other)
-    }
-  }
 
   // A cut that's bitten through is among the broken strands, so it's a win.
   prove if is_bitten_through(game, strands) { frees_lion(game.strands, game.broken()) } by {
