@@ -1,6 +1,6 @@
 # Gnaw the Lion Free
 
-A solo dice game on a rope net. You're the mouse, and you have ten turns to cut every path from the lion to the stakes. The ending compares your cut with the cheapest one that you could have chosen.
+A solo dice game on a rope net. You're the mouse, and you have ten turns to cut every path from the lion to the stakes. The ending compares your cut with the cheapest one that you could have chosen. If you like, a trapper tars the net as you go.
 
 It's a page of HTML and SVG, written in Stet. Stet's pages are experimental, and this one has been tried only in Chromium.
 
@@ -46,18 +46,22 @@ Tick "With the trapper" under "New net" to play against him. No die fits a stran
 
 ### Proved
 
-These hold for every net and every roll. The files are in site/src/rules, except for night.stet and play.stet in site/src.
+These hold for every net and every roll, with the trapper or without. The files are in site/src/rules, except for night.stet and play.stet in site/src.
 
 - The lion is free exactly when no unbroken path joins him to a stake. (freedom.stet, game.stet)
 - Placed dice never move. A game starts on the net that it's given, no move takes a die off a strand or changes the net, and a bite moves just one die from the hand to the chosen strand. (game.stet, night.stet)
 - `Night` passes each bite, reroll and end of turn on to `Game` unchanged, on nets of every size, and gives its answer. (night.stet)
-- A strand is broken exactly when its dice meet its need. It takes any die that could help to finish it, and no bite can leave it impossible to finish. (need.stet, game.stet)
+- A strand is broken exactly when its dice meet its need. Unless it's tarred, it takes any die that could help to finish it, and no bite can leave it impossible to finish. (need.stet, game.stet)
 - A turn has at most two bites, and a game at most three rerolls. Only a new turn gives back bites. The game is lost when the tenth turn ends with the lion still held, and no move changes a game that's over. (game.stet)
 - The dice are fair. A new game or a retry draws all its rolls afresh, each by itself among six faces. Each throw has three rolls that no other throw uses. (night.stet, game.stet)
-- The cheapest cut frees the lion, its total is the sum of its strands' printed counts, and no cut that frees him has a smaller total. (cuts.stet, verdict.stet)
-- The cut that it's compared with would free him too, and is totaled in the same way. A winner's is the cheapest among the broken strands. A loser's shortfall is the empty slots on theirs, no cut has fewer, and none that was just as near is cheaper. (verdict.stet)
+- The cheapest cut frees the lion, its total is the sum of its strands' printed counts, and no cut that frees him has a smaller total. It depends on the net alone, and not on tar. (cuts.stet, verdict.stet)
+- The cut that it's compared with would free him too, uses no tarred strand, and is totaled in the same way. A winner's is the cheapest among the broken strands. A loser's shortfall is the empty slots on theirs, no cut without tar has fewer, and none of those that was just as near is cheaper. (verdict.stet)
 - Every win earns the stars that "Score" gives above, and nothing else earns any. (verdict.stet)
 - A plan has a red path exactly when it wouldn't free the lion, and that path joins him to a stake by strands that are neither broken nor chalked. What a plan lacks is the empty slots on its strands. (outlook.stet)
+- The trapper tars, eyes and holds back just as his four rules say, with ties going to the lowest-numbered strand. That Tab follows those numbers is only tested. (trapper.stet, game.stet)
+- Tar never takes away your last way out. His first tar doesn't raise the shortfall, and each later one leaves a way out in the turns to come. (game.stet)
+- No strand ever has both tar and a die. After his first, he tars only a strand that he has eyed all turn, and only as the turn ends. Tar never comes off, and he never joins or leaves a game. (game.stet)
+- No tarred strand has chalk, and the end of a turn takes chalk off no other. A retry has the trapper just if the last game did, and starts him afresh. (night.stet)
 - A fresh net holds the lion, and its cheapest cut takes 10 to 17 dice, which is fewer than any of the three plain circles. (weave.stet)
 - Whatever its address, the page opens on a saved game that it finds to be under way. Reading the save, and telling whether a game is under way, are only tested. (play.stet)
 - No move panics, and nor does the closing comparison. (game.stet, verdict.stet)
@@ -70,22 +74,25 @@ These hold for every net and every roll. The files are in site/src/rules, except
 
 ### Checked at run time
 
-A saved game is checked against the claims of `Game` and `Night` as it's read, and gives way to a fresh one if it breaks any. Its hand has to be what's left of its latest throw, its bites have to fit their strands and its turns, its net has to hold the lion and be no larger than its size allows, and its chalk has to be on that net.
+A saved game is checked against the claims of `Game` and `Night` as it's read, and gives way to a fresh one if it breaks any. Its hand has to be what's left of its latest throw, its bites have to fit their strands and its turns, its net has to hold the lion and be no larger than its size allows, and its chalk has to be on that net. Its tar has to be on strands of the net that have no dice or chalk, and leave some cut.
 
-A save has the dice to come in it, and its net isn't compared with the one that its number names.
+A save has the dice to come in it. Its net isn't compared with the one that its number names, nor its tar with what the trapper would have chosen.
 
 ### Only tested
 
 - All that the page draws and says, and how clicks, drags and keys become moves. Clicks are tried on every strand of a full net of each size.
+- That the box, "Next net" and a link bring the trapper when they should, and what his line says. His rules are also compared with a slow model, on random tangles.
+- That the mouse and the trapper stand on the board, clear of every tag and of each other. In a run over 5,000 of the largest nets, 99 spots in 100 were within half a tag's height of their own tag, and the farthest was about two tags' heights away.
+- That the page needs no scrolling at 375 by 667, with a board no smaller than it was when it did. A wider font than the tests' may shrink the board a little.
 - Which strands are slack, which is tried on random tangles.
 - That a link replaces a saved game under way only if the player agrees.
 - That "Share" names the net that you're on, which is tried on each size.
 - That a link opens the net that it always has. link.tests has digests of 150 of the first release's nets.
-- That a fresh net has several stakes, and can be won with real rolls. A bot that always sees the quickest cut wins about nine in ten of the largest nets.
+- That a fresh net has several stakes, and can be won with real rolls. A bot that always sees the quickest cut wins about nine in ten of the largest nets. Against the trapper, whose eye it ignores, it wins a little over half.
 - That tags don't overlap or lie on another rope, and ropes don't cross. The layout tries up to 200 arrangements, and would use the last if none were clear.
 - The tests try a sample of nets. A single run outside them, as native code, tried all 2,999,997 on both boards: every one was woven with all its stakes, and laid out clearly within 79 tries. Repeat that if layout.stet changes, since a net that jams may be one in 20,000.
 - Saving and its warning, and that no reload or Back returns a placed die to the hand.
-- The record, which is tried with a loss and each number of stars on each size.
+- The record, which is tried with a loss and each number of stars on each size, and with a win and a loss against the trapper.
 - Nothing checks what the sounds are like.
 
 ## Choices that the brief left open
@@ -97,14 +104,18 @@ A save has the dice to come in it, and its net isn't compared with the one that 
 - The warning of a failed save shows for ten seconds. A page that's loaded while storage is still full warns once too, since its fresh net can't be saved either.
 - A link or a retry gives the same net with new dice. A link holds only a size and a number, so weave.stet has to go on making the same net from them.
 - A stake may be tied to the lion only by way of other stakes. Its strands are then slack from the start, as in great-690.
+- The trapper is on the board only while he eyes a strand. Its tag has an orange rim, and a dotted line joins him to it. In a crowded spot he or the mouse may stand on a knot or a stake.
+- His line tells of a tar or a holding back for all of the next turn, unless a bite puts him off.
+- A tarred strand is black, drips, and has its slots crossed out. It looks like that even if it's slack too. Tar makes no other strand slack.
+- On an upright screen up to 800 pixels high, the hunters move up beside the title, which leaves the net its room.
 - The record counts finished games, including retries, and not those that were given up. Any win counts as freed. A result that can't be saved is saved with the next one, unless the page is reloaded first.
 
 ## The code
 
 | In site/src | What it has |
 |-|-|
-| rules/ | The rules, the making of nets and the search for cuts, with no vars or views |
-| board/ | Where knots and tags lie |
+| rules/ | The rules, the trapper, the making of nets and the search for cuts, with no vars or views |
+| board/ | Where knots and tags lie, and where the mouse and the trapper stand |
 | night.stet | Dealing a game, and what a tab saves |
 | play.stet | The game on the table, and the moves that the views call |
 | views/ | The markup, each file with its own styles |

@@ -241,6 +241,22 @@ test "without him, nothing is tarred or eyed on any turn" {
   expect not tab.is_checked(box)
 }
 
+test "Tab reaches the strands in the order that settles his ties, tarred or not" {
+  tab = open_trapped([])
+  tab.focus(tag(0))
+  for at in 1..7 {
+    tab.press("tab")
+    expect tab.is_focused(tag(at))
+  }
+}
+
+test "a die that's dragged to a tarred strand is refused too" {
+  tab = open_trapped([5, 2, 6])
+  wait(1s)
+  tab.drag(die(0), tag(0))
+  expect advice(tab) == "That strand is tarred." and tab.is_visible("2 bites left this turn")
+}
+
 test "the rules explain him, even in a game without him" {
   tab = open_sample([])
   tab.click("Rules")
