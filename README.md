@@ -83,7 +83,7 @@ A save has the dice to come in it. Its net isn't compared with the one that its 
 - All that the page draws and says, and how clicks, drags and keys become moves. Clicks are tried on every strand of a full net of each size.
 - That the box, "Next net" and a link bring the trapper when they should, and what his line says. His rules are also compared with a slow model, on random tangles.
 - That the mouse and the trapper stand on the board, clear of every tag and of each other. In a run over 5,000 of the largest nets, 99 spots in 100 were within half a tag's height of their own tag, and the farthest was about two tags' heights away.
-- That the page needs no scrolling at 375 by 667, with a board no smaller than it was when it did. A wider font than the tests' may shrink the board a little.
+- That the page needs no scrolling at 375 by 667, where the board is at least 416 pixels high. A wider font than the tests' may shrink the board a little.
 - Which strands are slack, which is tried on random tangles.
 - That a link replaces a saved game under way only if the player agrees.
 - That "Share" names the net that you're on, which is tried on each size.
