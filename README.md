@@ -9,6 +9,10 @@ It's a page of HTML and SVG, written in Stet. Stet's pages are experimental, and
     stet prove          # proves the claims
     stet release        # writes the site to site/dist
 
+## Open question
+
+- **What should a called trapper tar, if bites have made his usual strand unsafe?** The ticket has him tar as he does before turn 1. But by then that strand may have a die, or tarring it may raise the shortfall, and even take away your last way out. The older rules forbid all three, so they win: he goes on to the next strand that rule 1 allows, and may tar nothing. If he should be allowed to raise the shortfall while he leaves a way out, say so.
+
 ## Decided by the owner
 
 - **When a save fails, play goes on.** The page says "This game can't be saved, so reloading will lose it.", once, and again only if a save has worked since. A reload or Back then shows the latest move or a fresh net, and never an earlier moment of that game. Once a save works again, a reload carries on as usual.
@@ -28,7 +32,7 @@ By keyboard, 1, 2 and 3 pick up a die, Tab and Enter place it, R rerolls and N e
 
 ## The trapper
 
-Tick "With the trapper" under "New net" to play against him. No die fits a strand that he has tarred. The *shortfall* is the fewest empty slots on any cut that uses no tarred strand, and there's a *way out* while that's no more than the bites left in the game. Ties go to the strand that Tab reaches first.
+Tick "With the trapper" under "New net" to play against him, or call him into the game that you're playing. No die fits a strand that he has tarred. The *shortfall* is the fewest empty slots on any cut that uses no tarred strand, and there's a *way out* while that's no more than the bites left in the game. Ties go to the strand that Tab reaches first.
 
 1. Before turn 1, he tars the first strand beside the lion that some cheapest cut does without.
 2. As each of turns 1 to 9 begins, he eyes one untarred strand that has no die. Of those whose tarring would raise the shortfall but leave a way out, it's the one that would raise it most. If there's none, he eyes nothing.
@@ -41,6 +45,15 @@ Tick "With the trapper" under "New net" to play against him. No die fits a stran
 - "Retry this net" and "Next net" keep him, and a retry starts his tarring afresh. His first tar alone doesn't make a game under way.
 - A link such as ?net=great-5-trapper has him, on the strands of great-5. A reload or Back keeps the tar and his eye.
 - A first visit, and old saves, links and records, have no trapper.
+
+### Calling him
+
+On turns 1 to 5 of a game that has no trapper and isn't over, "New net" has a button, "Call the trapper into this game". It pays no heed to the box, and closes the dialog.
+
+- He arrives at once and makes his first tar, by rule 1. He passes over a strand that has a die, or whose tar would raise the shortfall. If that leaves none, he tars nothing.
+- He eyes nothing for the rest of that turn. From the next he plays as usual, and he stays to the end.
+- It costs no bite, reroll or turn, and changes no die in your hand or still to come. It doesn't by itself make a game under way.
+- From then on it's one of his games, for the box, the record, "Share", "Retry this net", "Next net", a reload and Back.
 
 ## The rules that it keeps
 
