@@ -37,11 +37,11 @@ pub fn choose(game: Game) -> Choice {
   if best is some((_, _, bite)) { bite } else { :end_turn }
 }
 
-pub fn played_out(level: Level, number: NetNumber, has_trapper: Bool = false) -> Game {
+pub fn played_out(level: Level, number: NetNumber, has_trapper: Bool = false, turns: Int = turn_count) -> Game {
   var rng = random.new(-number)
   rolls = List.filled_by(roll_count, _ => Face(rng.between(1, 6)))
   var game = Game(weave(level, number), rolls, has_trapper)
-  while game.status() == :playing {
+  while game.status() == :playing and game.turns_done < turns {
     _ = match choose(game) {
       :bite(place, strand) => game.bite(place, strand)
       :reroll => game.reroll()

@@ -5,7 +5,7 @@ import ./freedom { frees_lion, is_free }
 import ./need { Face }
 import ./net { Strand }
 import ./trapper {
-  Trapper, arrive, has_way_out, is_first_tar, is_right_target, same_net_same_target,
+  Trapper, arrive, has_way_out, is_first_tar, is_first_tar_in, is_right_target, make_first_tar, same_net_same_target,
   same_net_same_ways,
 }
 
@@ -13,6 +13,7 @@ pub const turn_count = 10
 pub const dice_per_turn = 3
 pub const bites_per_turn = 2
 pub const reroll_count = 3
+pub const last_turn_to_call = 5
 
 // Every die that a game could need is rolled at the start, so that the rules need no randomness.
 pub const roll_count = (turn_count + reroll_count) * dice_per_turn
@@ -69,14 +70,16 @@ pub type Game {
   }
   // Nothing gives back a reroll.
   claim every method { @rerolls_left <= old @rerolls_left }
-  // The trapper neither comes nor goes, and he does nothing in the middle of a turn.
-  claim every method { (@trapper is none) == (old @trapper is none) }
+  // The trapper comes only if he's called. Once here he stays, and does nothing in mid-turn.
+  claim every method except [call_trapper] { (@trapper is none) == (old @trapper is none) }
   claim every method {
-    if @turns_done == old @turns_done { @trapper == old @trapper }
+    if old @has_trapper() and @turns_done == old @turns_done { @trapper == old @trapper }
   }
-  // Tar never comes off. It goes only on the strand that he has eyed, and leaves a way out.
+  // Tar never comes off. After his first, it goes only on the strand that he has eyed, and leaves a
+  // way out.
   claim every method {
-    @tarred() == old @tarred()
+    not old @has_trapper()
+      or @tarred() == old @tarred()
       or (old @eyed() is some(at)
         and @tarred() == old @tarred() + [at]
         and has_way_out(self, @tarred(), 2 * (10 - @turns_done)))
@@ -305,6 +308,34 @@ pub fn Game.end_turn(edit self) -> Bool {
   @bites_left = bites_per_turn
   @hand = if @turns_done < turn_count { dice_of_throw(@rolls, next_throw) } else { [] }
   proof same_net_same_ways(old self, self)
+  true
+}
+
+pub fn Game.can_call_trapper(self) -> Bool {
+  claim result == (@trapper is none and @status() == :playing and 1 <= @turns_done + 1 <= 5)
+
+  not @has_trapper() and @turns_done < last_turn_to_call and @status() == :playing
+}
+
+// Brings the trapper into a game that began without him.
+pub fn Game.call_trapper(edit self) -> Bool {
+  claim never panics
+  claim result == old @can_call_trapper()
+  claim if not result { identical(self, old self) }
+  claim if result {
+    @trapper is some(him) and is_first_tar_in(old self, him.tarred) and him.target is none
+  }
+
+  // It costs no bite, reroll or turn, and changes no die.
+  claim identical(self, Game { ..old self, trapper: @trapper })
+
+  // Nor does it take away a way out, however few the bites.
+  claim every bites: Int {
+    if has_way_out(old self, old @tarred(), bites) { has_way_out(self, @tarred(), bites) }
+  }
+
+  if not @can_call_trapper() { return false }
+  @trapper = make_first_tar(self)
   true
 }
 

@@ -1,4 +1,4 @@
-// Which strands the trapper eyes and tars. Game calls on him as it begins, and as each turn ends.
+// Which strands the trapper eyes and tars. Game calls on him as he comes, and as each turn ends.
 import json { Json }
 import ./cuts { cheapest_at_prices, cheapest_cut, price_of, printed_dice, spares }
 import ./freedom { frees_lion }
@@ -11,7 +11,7 @@ pub data Trapper {
   tarred: List<Int> = [],
   // The strand that he eyed as this turn began, even if a bite has saved it since.
   target: Int? = none,
-  // What he did just before this turn.
+  // What he did just before this turn, or as he was called into it.
   deed: Deed? = none,
 }
 
@@ -67,6 +67,20 @@ pub spec fn is_first_tar(strands: [Strand], tarred: [Int]) -> Bool {
   }
 }
 
+// Once there are bites, a spare strand may have a die, or be on every nearest cut.
+spec fn is_still_spare(game: Game, at: Int) -> Bool {
+  is_spare(game.strands, at)
+    and game.bites[at].is_empty()
+    and shortfall_with(game, [], at) == shortfall(game, [])
+}
+
+pub spec fn is_first_tar_in(game: Game, tarred: [Int]) -> Bool {
+  every at in 0..game.strands.size {
+    tarred.has(at)
+      == (is_still_spare(game, at) and every earlier in 0..at { not is_still_spare(game, earlier) })
+  }
+}
+
 // How far tarring a strand would raise the shortfall. It's 0 for one that has tar or a die, or that
 // would leave these bites no way out.
 spec fn threat(game: Game, tarred: [Int], bites: Int, at: Int) -> Int {
@@ -92,6 +106,30 @@ pub spec fn is_right_target(game: Game, tarred: [Int], bites: Int, target: Int?)
   }
 }
 
+// He tars beside the lion, where that costs the player nothing, and doesn't eye a strand yet.
+pub fn make_first_tar(game: Game) -> Trapper {
+  claim never panics
+  claim is_first_tar_in(game, result.tarred)
+  claim result == Trapper {}
+    or any at in 0..game.strands.size { result == Trapper { tarred: [at], deed: :tarred(at) } }
+
+  counts = game.strands.map(strand => u16(strand.need.count))
+  cheapest = cheapest_cut(game.strands).dice
+  now = shortfall(game, [])
+  for at, strand in game.strands {
+    invariant every earlier in 0..at { not is_still_spare(game, earlier) }
+
+    if (strand.from == :lion or strand.to == :lion)
+        and game.bites[at].is_empty()
+        and cheapest_at_prices(game.strands, counts, [at])?.dice == cheapest
+        and shortfall_with(game, [], at) == now {
+      return Trapper { tarred: [at], deed: :tarred(at) }
+    }
+  }
+
+  Trapper {}
+}
+
 // He comes to a game that has no dice on it, where the shortfall is the cheapest cut's count.
 pub fn arrive(game: Game) -> Trapper {
   proved require every dice in game.bites { dice.is_empty() }
@@ -103,17 +141,7 @@ pub fn arrive(game: Game) -> Trapper {
   claim if result.deed is some(:tarred(at) | :held_back(at)) { 0 <= at < game.strands.size }
 
   prove every cut: List<Int> { empty_slots(game, cut) == printed_dice(game.strands, cut) }
-  cheapest = cheapest_cut(game.strands).dice
-  var trapper = Trapper {}
-  for at, strand in game.strands {
-    invariant every earlier in 0..at { not is_spare(game.strands, earlier) }
-
-    if (strand.from == :lion or strand.to == :lion) and shortfall(game, [at]) == cheapest {
-      trapper = Trapper { tarred: [at], deed: :tarred(at) }
-      break
-    }
-  }
-
+  var trapper = make_first_tar(game)
   trapper.target = choose_target(game, trapper.tarred, turn_count * bites_per_turn)
   trapper
 }

@@ -1,3 +1,4 @@
+import ./bot
 import ./game { roll_count }
 import ./need { Face }
 import ./samples { a, sample_game, strand }
@@ -79,4 +80,59 @@ test "a game without him has no tar and no eye" {
     expect game.tarred() == [] and game.eyed() is none
     if not game.end_turn() { break }
   }
+}
+
+test "called, he tars at once, and eyes nothing until the next turn" {
+  var game = sample_game([5, 2, 6])
+  expect game.call_trapper() and game.trapper == Trapper { tarred: [0], deed: :tarred(0) }
+  expect game.hand == [5, 2, 6] and game.bites_left == 2 and game.rerolls_left == 3
+  expect game.reroll() and game.eyed() is none
+  expect game.end_turn() and game.tarred() == [0] and game.eyed() == 6
+}
+
+test "he can be called once, on turns 1 to 5" {
+  (turn, has_trapper) = (each(1..=11), each(false, true))
+  var game = sample_game([], has_trapper)
+  for _ in 1..turn { expect game.end_turn() }
+  expect game.call_trapper() == (turn <= 5 and not has_trapper)
+  expect not game.call_trapper() and game.has_trapper() == (turn <= 5 or has_trapper)
+}
+
+test "he can't be called once the lion is free" {
+  var game = Game([strand(:lion, :stake(0), 1, :odd)], List.filled(roll_count, Face(1)))
+  expect game.can_call_trapper() and game.bite(0, 0) and not game.call_trapper()
+}
+
+test "called, he passes over a strand that has a die" {
+  var game = sample_game([5])
+  expect game.bite(0, 0) and game.call_trapper() and game.tarred() == [1]
+}
+
+test "called, he tars nothing if each strand beside the lion has a die" {
+  var game = sample_game([5, 1])
+  expect game.bite(0, 0) and game.bite(1, 1) and game.call_trapper() and game.trapper == Trapper {}
+  expect game.end_turn() and game.tarred() == []
+}
+
+test "called, he passes over a strand whose tar would raise the shortfall" {
+  var game = sample_game([1, 2, 4, 3])
+  expect game.bite(0, 0) and game.bite(1, 0) and game.end_turn() and game.bite(0, 0)
+  expect shortfall(game, []) == 3 and shortfall(game, [1]) == 4
+  expect game.call_trapper() and game.tarred() == []
+}
+
+test "called, he leaves a strand that every cheapest cut uses, though bites have gone round it" {
+  strands = [strand(:lion, a, 1, :odd), strand(a, :stake(0), 2, :odd)]
+  var game = Game(strands, List.filled(roll_count, Face(1)))
+  expect game.bite(0, 1) and shortfall(game, [0]) == shortfall(game, [])
+  expect game.call_trapper() and game.tarred() == []
+}
+
+test "called, he doesn't take the last way out, as his usual first tar would" {
+  expect trapped(weave(:great, 118)).tarred() == [0]
+
+  // Turn 5 begins with 12 bites to come.
+  var game = bot.played_out(:great, 118, turns: 4)
+  expect game.bites[0].is_empty() and shortfall(game, []) == 10 and shortfall(game, [0]) == 15
+  expect game.call_trapper() and shortfall(game, game.tarred()) == 10
 }

@@ -8,21 +8,32 @@ import ./net { End, Strand }
 import ./outlook { nearest_cut }
 import ./samples { strand }
 
-type Model { cuts: List<List<Int>>, counts: List<Int>, slots: List<Int>, tarred: List<Int> = [] }
+type Model {
+  cuts: List<List<Int>>,
+  counts: List<Int>,
+  slots: List<Int>,
+  tarred: List<Int> = [],
+  is_here: Bool = false,
+}
 
 fn Model.new(strands: [Strand]) -> Model {
   positions = List.filled_by(strands.size, at => Int(at))
   sets =
     List.filled_by(1 << strands.size, chosen => positions.filter(at => (chosen >> at) & 1 == 1))
   counts = strands.map(one => Int(one.need.count))
-  var model = Model { cuts: sets.filter(set => is_free(strands, set)), counts, slots: counts }
-  cheapest = model.cuts.filter(cut => cut.sum(at => counts[at]) == model.shortfall([]))
-  beside_lion = positions.filter(at => strands[at].from == :lion or strands[at].to == :lion)
-  if beside_lion.first_where(at => cheapest.any(cut => not cut.has(at))) is some(first) {
-    model.tarred = [first]
-  }
+  Model { cuts: sets.filter(set => is_free(strands, set)), counts, slots: counts }
+}
 
-  model
+fn Model.arrive(edit self, strands: [Strand]) {
+  lowest = @cuts.map(cut => cut.sum(at => @counts[at])).min()
+  cheapest = @cuts.filter(cut => cut.sum(at => @counts[at]) == lowest)
+  @tarred = List
+    .filled_by(strands.size, at => Int(at))
+    .filter(at => strands[at].from == :lion or strands[at].to == :lion)
+    .filter(at => cheapest.any(cut => not cut.has(at)))
+    .filter(at => @slots[at] == @counts[at] and @shortfall([at]) == @shortfall([]))
+  @tarred.truncate(1)
+  @is_here = true
 }
 
 const out_of_reach = 1000
@@ -33,7 +44,7 @@ fn Model.shortfall(self, more_tar: [Int]) -> Int {
 }
 
 fn Model.eye(self, turn: Int) -> Int? {
-  if turn > 9 { return none }
+  if turn > 9 or not @is_here { return none }
   List
     .filled_by(@slots.size, at => Int(at))
     .filter(at => not @tarred.has(at) and @slots[at] == @counts[at])
@@ -54,12 +65,13 @@ fn tangle(edit rng: Rng) -> List<Strand> {
   }
 }
 
-test "he eyes, tars and holds back as a slow model does, through a whole game" (seed: Int) {
-  set_time_limit(2m)
+// If he isn't there from the start, the player tries now and then to call him, even too late.
+fn compare_whole_game(seed: Int, has_trapper: Bool) {
   var rng = random.new(seed)
   strands = tangle(edit rng)
-  var game = Game(strands, List.filled(roll_count, Face(1)), has_trapper: true)
+  var game = Game(strands, List.filled(roll_count, Face(1)), has_trapper)
   var model = Model(strands)
+  if has_trapper { model.arrive(strands) }
   for turn in 1..=10 {
     var eyed = model.eye(turn)
     expect game.tarred() == model.tarred and game.eyed() == eyed
@@ -76,9 +88,26 @@ test "he eyes, tars and holds back as a slow model does, through a whole game" (
       expect game.tarred() == model.tarred and game.eyed() == eyed
     }
 
+    if not has_trapper and rng.chance(0.3) {
+      is_heard = turn <= 5 and not model.is_here
+      expect game.call_trapper() == is_heard
+      if is_heard { model.arrive(strands) }
+      expect game.tarred() == model.tarred and game.eyed() == eyed
+    }
+
     if eyed is some(at) and model.shortfall([at]) <= 2 * (10 - turn) { model.tarred.push(at) }
     expect game.end_turn()
   }
 
   expect game.tarred() == model.tarred and game.eyed() is none
+}
+
+test "he eyes, tars and holds back as a slow model does, through a whole game" (seed: Int) {
+  set_time_limit(2m)
+  compare_whole_game(seed, true)
+}
+
+test "he does as the model does in a game that he's called into" (seed: Int) {
+  set_time_limit(2m)
+  compare_whole_game(seed, false)
 }
