@@ -22,7 +22,7 @@ pub type Night {
     @level == old @level and @number == old @number and @game.strands == old @game.strands
   }
   // Game's claims cover its own moves. These stop a night from swapping it for an earlier game.
-  claim every method except [bite, reroll, end_turn] { identical(@game, old @game) }
+  claim every method except [bite, reroll, end_turn, call_trapper] { identical(@game, old @game) }
   claim every method {
     keeps_bites(old @game.bites, @game.bites)
       and @game.turns_done >= old @game.turns_done
@@ -95,6 +95,20 @@ pub fn Night.end_turn(edit self) -> Bool {
   is_accepted
 }
 
+pub fn Night.call_trapper(edit self) -> Bool {
+  claim (result, @game) == after_call(old @game)
+  claim every at: Int {
+    @chalk.has(at) == (old @chalk.has(at) and not @game.tarred().has(at))
+  }
+
+  claim if @is_under_way() { old @is_under_way() }
+
+  is_accepted = @game.call_trapper()
+  tarred = @game.tarred()
+  @chalk.retain(at => not tarred.has(at))
+  is_accepted
+}
+
 spec fn after_bite(game: Game, place: Int, strand: Int) -> (Bool, Game) {
   var after = game
   is_accepted = after.bite(place, strand)
@@ -110,6 +124,12 @@ spec fn after_reroll(game: Game) -> (Bool, Game) {
 spec fn after_end_turn(game: Game) -> (Bool, Game) {
   var after = game
   is_accepted = after.end_turn()
+  (is_accepted, after)
+}
+
+spec fn after_call(game: Game) -> (Bool, Game) {
+  var after = game
+  is_accepted = after.call_trapper()
   (is_accepted, after)
 }
 

@@ -196,6 +196,10 @@ pub fn end_turn() {
   notice_ending()
 }
 
+pub fn call_trapper() {
+  if @tonight.call_trapper() { settle() }
+}
+
 // This is called only after a move that was accepted, so it sees each ending once.
 fn notice_ending() {
   ended = @outcome else return
@@ -207,8 +211,9 @@ fn notice_ending() {
   settle()
 }
 
-// After a throw or an ending, the buttons that move on wait a moment. A double click would
-// otherwise cost two turns, or skip the ending.
+// After a throw, an ending or a call to the trapper, the buttons that move on wait a moment. A
+// double click would otherwise cost two turns, skip the ending, or make a move under the closing
+// dialog.
 pub action settle() {
   restart if running
 

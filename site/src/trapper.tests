@@ -1,7 +1,7 @@
 // The trapper, as the player meets him on the page.
 import test_tabs { BrowserTab, css, open_tab, wait }
 import ./helpers {
-  advice, bite, dice_on, die, end_turn, go_back, open_sample, open_trapped, saved_night, tag,
+  advice, bite, dice_on, die, end_turn, go_back, hand, open_sample, open_trapped, saved_night, tag,
 }
 import ./rules/weave { weave }
 
@@ -261,4 +261,155 @@ test "the rules explain him, even in a game without him" {
   tab = open_sample([])
   tab.click("Rules")
   expect tab.has_text(css(".help"), "No die fits a strand that he has tarred.")
+}
+
+const call_button = "Call the trapper into this game"
+
+fn call(tab: BrowserTab) {
+  tab.click("New net")
+  tab.click(call_button)
+  wait(1s)
+}
+
+fn can_be_called(tab: BrowserTab) -> Bool {
+  tab.click("New net")
+  is_offered = tab.is_visible(call_button)
+  tab.click("Back to the net")
+  is_offered
+}
+
+test "calling him tars a strand at once, and costs nothing, whatever the box says" {
+  tab = open_sample([5, 2, 6])
+  tab.click("New net")
+  if each(false, true) { tab.click(box) }
+  tab.click(call_button)
+  expect not tab.is_visible("Choose a fresh net")
+  for _ in 0..2 {
+    expect tarred(tab) == [0] and eyed(tab) == []
+    expect news(tab) == `The trapper eyes nothing. He has just tarred "run".`
+    expect hand(tab) == [5, 2, 6] and tab.is_visible("Turn 1 of 10")
+    expect tab.is_visible("2 bites left this turn") and tab.is_visible("Reroll (3 left)")
+    tab.reload()
+  }
+
+  tab.click("New net")
+  expect tab.is_checked(box) and not tab.is_visible("This gives up the game that you're playing.")
+  expect not tab.is_visible(call_button)
+}
+
+test "from the turn after he's called, he plays as usual" {
+  tab = open_sample([5, 2, 6, 1, 3, 5])
+  call(tab)
+  end_turn(tab)
+  expect tarred(tab) == [0] and eyed(tab) == [6] and hand(tab) == [1, 3, 5]
+  end_turn(tab)
+  expect tarred(tab) == [0, 6] and eyed(tab) == [2]
+}
+
+test "a game that he's called into is counted with his, and the next has him from the start" {
+  tab = open_sample([5, 2, 6, 6, 4, 3, 1, 3, 3])
+  bite(tab, 0, 6)
+  end_turn(tab)
+  bite(tab, 0, 2)
+  call(tab)
+  expect tarred(tab) == [0] and hand(tab) == [0, 4, 3] and tab.is_visible("1 bite left this turn")
+  bite(tab, 1, 6)
+  end_turn(tab)
+  expect eyed(tab) == [4]
+  bite(tab, 0, 4)
+  expect tab.is_visible("The lion is free!") and tab.count(css(".earned")) == 3
+  tab.click("New net")
+  expect tab.is_checked(box) and record_lines(tab)[0] == "Freed 1 of 1, 1 with three stars"
+  tab.click(box)
+  expect record_lines(tab)[0] == "No games finished yet"
+  tab.click("Back to the net")
+  wait(1s)
+  button = each("Retry this net", "Next net")
+  tab.click(button)
+  expect has_trapper(tab) and tab.is_visible("Turn 1 of 10") and tarred(tab).size == 1
+  if button == "Retry this net" { expect tarred(tab) == [0] and eyed(tab) == [6] }
+}
+
+test "called on turn 5, he has time to tar one more strand" {
+  tab = open_sample([])
+  for _ in 0..4 { end_turn(tab) }
+  call(tab)
+  end_turn(tab)
+  expect tab.is_visible("Turn 6 of 10") and eyed(tab) == [6]
+  for _ in 6..=10 { end_turn(tab) }
+  expect tarred(tab) == [0, 6]
+  expect tab.texts(css(".summary")) == ["You were 6 dice short of freeing him."]
+}
+
+test "the button is there on turns 1 to 5, in a game without him" {
+  was_trapped = each(false, true)
+  tab = if was_trapped { open_trapped([]) } else { open_sample([]) }
+  for turn in 1..=10 {
+    expect can_be_called(tab) == (turn <= 5 and not was_trapped)
+    end_turn(tab)
+  }
+
+  expect not can_be_called(tab)
+}
+
+test "the button is gone after an early win" {
+  tab = open_sample([5, 2, 6, 6, 4, 3, 1, 3, 3])
+  bite(tab, 0, 6)
+  end_turn(tab)
+  bite(tab, 0, 2)
+  bite(tab, 1, 6)
+  end_turn(tab)
+  expect can_be_called(tab)
+  bite(tab, 0, 4)
+  expect tab.is_visible("The lion is free!") and not can_be_called(tab)
+}
+
+test "called on great-7, he's in the link that's shared" {
+  tab = open_tab("/?net=great-7")
+  call(tab)
+  expect tarred(tab) == [0] and eyed(tab) == []
+  tab.click("Share")
+  expect (tab.copied() else "").ends_with("?net=great-7-trapper")
+  end_turn(tab)
+  expect tarred(tab) == [0] and eyed(tab) == [9]
+}
+
+test "calling him takes the chalk off the strand that he tars, and off no other" {
+  tab = open_sample([])
+  for strand in [0, 2] { tab.click(tag(strand)) }
+  call(tab)
+  for _ in 0..2 {
+    expect tarred(tab) == [0] and tab.texts(css(".chalked .need")) == ["a 6"]
+    tab.reload()
+  }
+}
+
+test "calling him puts no tar on a die, and the game outlasts a reload" {
+  (bitten, expected, line) = each(
+    (1, List.filled(1, 1), `The trapper eyes nothing. He has just tarred "odd".`),
+    (2, List<Int>(), "The trapper eyes nothing."),
+  )
+  tab = open_sample([5, 1, 6])
+  for at in 0..bitten { bite(tab, at, at) }
+  call(tab)
+  for _ in 0..2 {
+    expect tarred(tab) == expected and news(tab) == line and dice_on(tab, 0) == [5]
+    tab.reload()
+  }
+}
+
+test "going back keeps a trapper whom a later visit called" {
+  (tab, later_visit) = (open_sample([]), open_sample([]))
+  call(later_visit)
+  go_back(tab, later_visit.stored(:tab, "night"))
+  expect tarred(tab) == [0] and news(tab) == news(later_visit) and not can_be_called(tab)
+}
+
+test "the second half of a double click on the button costs no bite, reroll or turn" {
+  tab = open_sample([5, 2, 6])
+  tab.click(die(0))
+  tab.click("New net")
+  tab.click(call_button)
+  tab.click(each(tag(6), css("#reroll"), css("#end-turn")))
+  expect hand(tab) == [5, 2, 6] and dice_on(tab, 6) == []
 }

@@ -37,7 +37,12 @@ pub fn choose(game: Game) -> Choice {
   if best is some((_, _, bite)) { bite } else { :end_turn }
 }
 
-pub fn played_out(level: Level, number: NetNumber, has_trapper: Bool = false, turns: Int = turn_count) -> Game {
+pub fn played_out(
+  level: Level,
+  number: NetNumber,
+  has_trapper: Bool = false,
+  turns: Int = turn_count,
+) -> Game {
   var rng = random.new(-number)
   rolls = List.filled_by(roll_count, _ => Face(rng.between(1, 6)))
   var game = Game(weave(level, number), rolls, has_trapper)

@@ -5,8 +5,8 @@ import ./freedom { frees_lion, is_free }
 import ./need { Face }
 import ./net { Strand }
 import ./trapper {
-  Trapper, arrive, has_way_out, is_first_tar, is_first_tar_in, is_right_target, make_first_tar, same_net_same_target,
-  same_net_same_ways,
+  Trapper, arrive, has_way_out, is_first_tar, is_first_tar_in, is_right_target, make_first_tar,
+  same_net_same_target, same_net_same_ways,
 }
 
 pub const turn_count = 10

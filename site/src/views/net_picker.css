@@ -1,5 +1,5 @@
 .picker { display: grid; gap: 0.7rem; }
-h2, p { margin: 0; }
+h2, h3, p { margin: 0; }
 h2 { font-size: 1.6rem; }
 
 .level {
@@ -15,3 +15,6 @@ h2 { font-size: 1.6rem; }
 .level:hover { border-color: var(--gold); }
 strong { color: var(--gold); font: 700 1.25rem var(--font-heading); }
 p, small { color: var(--haze); }
+
+.keep { display: grid; gap: 0.5rem; margin-top: 0.2rem; padding-top: 0.6rem; border-top: 2px solid #ffffff38; }
+h3 { font: 700 1.15rem var(--font-heading); }

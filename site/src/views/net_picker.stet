@@ -1,4 +1,4 @@
-// The choice of a new net.
+// The choice of a new net, or of calling the trapper into this one.
 import widgets/dialog { Dialog }
 import ../night { any_number, deal }
 import ../play
@@ -20,6 +20,11 @@ pub view NetPicker(on.close) {
     on.close()
   }
 
+  fn call_trapper() {
+    play.call_trapper()
+    on.close()
+  }
+
   <Dialog aria-labelledby="choose" on.close={on.close()}>
     <div class="picker">
       <h2 id="choose">"Choose a fresh net"</h2>
@@ -36,6 +41,12 @@ pub view NetPicker(on.close) {
           <span>"{level.stakes} stakes, {blurb(level)}"</span>
           <small>{record.summary(level, @has_trapper)}</small>
         </button>
+      }
+      if play.game.can_call_trapper() {
+        <section class="keep" aria-labelledby="keep">
+          <h3 id="keep">"Or keep your game"</h3>
+          <button on.click={call_trapper()}>"Call the trapper into this game"</button>
+        </section>
       }
       <button on.click={on.close()}>"Back to the net"</button>
     </div>
