@@ -261,6 +261,7 @@ test "the rules explain him, even in a game without him" {
   tab = open_sample([])
   tab.click("Rules")
   expect tab.has_text(css(".help"), "No die fits a strand that he has tarred.")
+  expect tab.has_text(css(".help"), "On turns 1 to 5, you can call him into the game")
 }
 
 const call_button = "Call the trapper into this game"

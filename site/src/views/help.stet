@@ -42,7 +42,7 @@ pub view Help(on.close) {
           "One within two dice of it earns two, and any other earns one."
         </li>
       </ul>
-      <h3>"The trapper, if you tick his box under New net"</h3>
+      <h3>"The trapper, if you ask for him under New net"</h3>
       <ul>
         <li>
           <strong>"No die fits a strand that he has tarred. "</strong>
@@ -55,6 +55,10 @@ pub view Help(on.close) {
         <li>
           <strong>"He never tars your last way out. "</strong>
           "He holds back if you'd have too few bites left for any cut. The stars ignore tar, so losing a strand can cost you some."
+        </li>
+        <li>
+          <strong>"On turns 1 to 5, you can call him into the game that you're playing. "</strong>
+          "It costs no bite, reroll or turn, and he stays to the end. He tars a strand beside the lion at once, if there's an empty one that you can spare, and eyes nothing until the next turn."
         </li>
       </ul>
       <h3>"Tags, which take their dice in any order"</h3>
