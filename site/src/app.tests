@@ -1,4 +1,4 @@
-import test_tabs { BrowserTab, css, open_tab, wait }
+import test_tabs { BrowserTab, css, open_blank_tab, open_tab, wait }
 import ./helpers { bite, end_turn, open_sample, open_trapped, saved_night, tag }
 import ./rules/bot
 import ./rules/cuts { cheapest_cut }
@@ -144,6 +144,33 @@ test "on a small phone, the longest refusal and a winner's buttons show without 
   }
 
   expect_fit_on_small_phone(tab, ".stars, .summary, .cut, .again button", 6)
+}
+
+test "on a small phone, New net shows its warning and all its buttons without scrolling" {
+  tab = open_blank_tab()
+  if each(false, true) { tab.add_touch_screen() }
+  tab.set_reduced_motion(true)
+  tab.resize(375, 667)
+  tally = `{"finished":1700,"freed":1400,"perfect":1200}`
+  tab.store(
+    :local,
+    "record",
+    "\{\"levels\":\{\"snare\":{tally},\"net\":{tally},\"great\":{tally}}}",
+  )
+  tab.visit("/?net=great-7")
+  end_turn(tab)
+  tab.click("New net")
+  expect tab.is_visible("This gives up the game that you're playing.")
+  expect tab.texts(css(".level small"))
+    == List.filled(3, "Freed 1400 of 1700, 1200 with three stars")
+
+  // A dialog that scrolls shows less of its padding below what it holds than above.
+  (frame, picker) = (tab.bounding_box(css("dialog")), tab.bounding_box(css(".picker")))
+  (above, below) = (picker.y - frame.y, frame.y + frame.height - picker.y - picker.height)
+  expect frame.y >= 0.0 and frame.y + frame.height <= 667.0 and 0.0 <= above < below + 1.0
+  expect not tab.overflows_horizontally(css("dialog")) and tab.count(css(".picker button")) == 5
+  tab.click("Call the trapper into this game")
+  expect_fit_on_small_phone(tab, ".hand, .advice, .trapper-line p, .planner p", 4)
 }
 
 test "clicking about at random breaks nothing" {
