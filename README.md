@@ -63,7 +63,7 @@ These hold for every net and every roll, with the trapper or without. The files 
 
 - The lion is free exactly when no unbroken path joins him to a stake. (freedom.stet, game.stet)
 - Placed dice never move. A game starts on the net that it's given, no move takes a die off a strand or changes the net, and a bite moves just one die from the hand to the chosen strand. (game.stet, night.stet)
-- `Night` passes each bite, reroll and end of turn on to `Game` unchanged, on nets of every size, and gives its answer. (night.stet)
+- `Night` passes each bite, reroll, end of turn and call to the trapper on to `Game` unchanged, on nets of every size, and gives its answer. (night.stet)
 - A strand is broken exactly when its dice meet its need. Unless it's tarred, it takes any die that could help to finish it, and no bite can leave it impossible to finish. (need.stet, game.stet)
 - A turn has at most two bites, and a game at most three rerolls. Only a new turn gives back bites. The game is lost when the tenth turn ends with the lion still held, and no move changes a game that's over. (game.stet)
 - The dice are fair. A new game or a retry draws all its rolls afresh, each by itself among six faces. Each throw has three rolls that no other throw uses. (night.stet, game.stet)
@@ -72,9 +72,10 @@ These hold for every net and every roll, with the trapper or without. The files 
 - Every win earns the stars that "Score" gives above, and nothing else earns any. (verdict.stet)
 - A plan has a red path exactly when it wouldn't free the lion, and that path joins him to a stake by strands that are neither broken nor chalked. What a plan lacks is the empty slots on its strands. (outlook.stet)
 - The trapper tars, eyes and holds back just as his four rules say, with ties going to the lowest-numbered strand. That Tab follows those numbers is only tested. (trapper.stet, game.stet)
-- Tar never takes away your last way out. His first tar doesn't raise the shortfall, and each later one leaves a way out in the turns to come. (game.stet)
-- No strand ever has both tar and a die. After his first, he tars only a strand that he has eyed all turn, and only as the turn ends. Tar never comes off, and he never joins or leaves a game. (game.stet)
-- No tarred strand has chalk, and the end of a turn takes chalk off no other. A retry has the trapper just if the last game did, and starts him afresh. (night.stet)
+- He can be called exactly on turns 1 to 5 of a game that has no trapper and isn't over. He then tars as "Calling him" says, and eyes nothing that turn. The call changes nothing else in the game, so it costs no bite, reroll or turn, and changes no die in the hand or still to come. (game.stet, trapper.stet)
+- Tar never takes away your last way out. His first tar doesn't raise the shortfall, even when he's called, and each later one leaves a way out in the turns to come. (game.stet)
+- No strand ever has both tar and a die. After his first, he tars only a strand that he has eyed all turn, and only as the turn ends. Tar never comes off, he joins a game only if he's called, and he never leaves one. (game.stet)
+- No tarred strand has chalk, and neither the end of a turn nor a call takes chalk off any other. A retry has the trapper just if the last game did, and starts him afresh. (night.stet)
 - A fresh net holds the lion, and its cheapest cut takes 10 to 17 dice, which is fewer than any of the three plain circles. (weave.stet)
 - Whatever its address, the page opens on a saved game that it finds to be under way. Reading the save, and telling whether a game is under way, are only tested. (play.stet)
 - No move panics, and nor does the closing comparison. (game.stet, verdict.stet)
@@ -94,9 +95,11 @@ A save has the dice to come in it. Its net isn't compared with the one that its 
 ### Only tested
 
 - All that the page draws and says, and how clicks, drags and keys become moves. Clicks are tried on every strand of a full net of each size.
-- That the box, "Next net" and a link bring the trapper when they should, and what his line says. His rules are also compared with a slow model, on random tangles.
+- That the box, "Next net" and a link bring the trapper when they should, and what his line says. His rules are also compared with a slow model, on random tangles, both from the start and when he's called.
+- That the button that calls him shows when it should, and that the game is then his for the box, the record, "Share", a reload and Back.
+- What counts as a game under way. It's proved that a call never turns a game into one.
 - That the mouse and the trapper stand on the board, clear of every tag and of each other. In a run over 5,000 of the largest nets, 99 spots in 100 were within half a tag's height of their own tag, and the farthest was about two tags' heights away.
-- That the page needs no scrolling at 375 by 667, where the board is at least 416 pixels high. A wider font than the tests' may shrink the board a little.
+- That the page needs no scrolling at 375 by 667, where the board is at least 416 pixels high. A wider font than the tests' may shrink the board a little. "New net" shows all its buttons there too, with a touch screen or without.
 - Which strands are slack, which is tried on random tangles.
 - That a link replaces a saved game under way only if the player agrees.
 - That "Share" names the net that you're on, which is tried on each size.
@@ -118,7 +121,8 @@ A save has the dice to come in it. Its net isn't compared with the one that its 
 - A link or a retry gives the same net with new dice. A link holds only a size and a number, so weave.stet has to go on making the same net from them.
 - A stake may be tied to the lion only by way of other stakes. Its strands are then slack from the start, as in great-690.
 - The trapper is on the board only while he eyes a strand. Its tag has an orange rim, and a dotted line joins him to it. In a crowded spot he or the mouse may stand on a knot or a stake.
-- His line tells of a tar or a holding back for all of the next turn, unless a bite puts him off.
+- His line tells of a tar or a holding back for all of the next turn, unless a bite puts him off. When he's called, it tells of his first tar for the rest of that turn. If he tars nothing, it says only that he eyes nothing.
+- Calling him puts a held die back in the hand, and a reroll or an end of turn is ignored for half a second, as after a throw. A double click on his button could otherwise make a move.
 - A tarred strand is black, drips, and has its slots crossed out. It looks like that even if it's slack too. Tar makes no other strand slack.
 - On an upright screen up to 800 pixels high, the hunters move up beside the title, which leaves the net its room.
 - The record counts finished games, including retries, and not those that were given up. Any win counts as freed. A result that can't be saved is saved with the next one, unless the page is reloaded first.
