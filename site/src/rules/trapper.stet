@@ -142,9 +142,7 @@ pub fn arrive(game: Game) -> Trapper {
 
   prove every cut: List<Int> { empty_slots(game, cut) == printed_dice(game.strands, cut) }
   prove shortfall(game, []) == cheapest_cut(game.strands).dice
-  prove every at in 0..game.strands.size {
-    is_still_spare(game, at) == is_spare(game.strands, at)
-  }
+  prove every at in 0..game.strands.size { is_still_spare(game, at) == is_spare(game.strands, at) }
 
   var trapper = make_first_tar(game)
   trapper.target = choose_target(game, trapper.tarred, turn_count * bites_per_turn)
