@@ -61,30 +61,41 @@ On turns 1 to 5 of a game that has no trapper and isn't over, "New net" has a bu
 
 These hold for every net and every roll, with the trapper or without. The files are in site/src/rules, except for night.stet and play.stet in site/src.
 
+**Playing**
+
 - The lion is free exactly when no unbroken path joins him to a stake. (freedom.stet, game.stet)
-- Placed dice never move. A game starts on the net that it's given, no move takes a die off a strand or changes the net, and a bite moves just one die from the hand to the chosen strand. (game.stet, night.stet)
-- `Night` passes each bite, reroll, end of turn and call to the trapper on to `Game` unchanged, on nets of every size, and gives its answer. (night.stet)
+- Placed dice never move. A bite takes one die from your hand to the strand that you chose, and no move takes a die off a strand or changes the net. (game.stet, night.stet)
 - A strand is broken exactly when its dice meet its need. Unless it's tarred, it takes any die that could help to finish it, and no bite can leave it impossible to finish. (need.stet, game.stet)
-- A turn has at most two bites, and a game at most three rerolls. Only a new turn gives back bites. The game is lost when the tenth turn ends with the lion still held, and no move changes a game that's over. (game.stet)
-- The dice are fair. A new game or a retry draws all its rolls afresh, each by itself among six faces. Each throw has three rolls that no other throw uses. (night.stet, game.stet)
-- The cheapest cut frees the lion, its total is the sum of its strands' printed counts, and no cut that frees him has a smaller total. It depends on the net alone, and not on tar. (cuts.stet, verdict.stet)
-- The cut that it's compared with would free him too, uses no tarred strand, and is totaled in the same way. A winner's is the cheapest among the broken strands. A loser's shortfall is the empty slots on theirs, no cut without tar has fewer, and none of those that was just as near is cheaper. (verdict.stet)
-- Every win earns the stars that "Score" gives above, and nothing else earns any. (verdict.stet)
-- A plan has a red path exactly when it wouldn't free the lion, and that path joins him to a stake by strands that are neither broken nor chalked. What a plan lacks is the empty slots on its strands. (outlook.stet)
-- The trapper tars, eyes and holds back just as his four rules say, with ties going to the lowest-numbered strand. That Tab follows those numbers is only tested. (trapper.stet, game.stet)
-- He can be called exactly on turns 1 to 5 of a game that has no trapper and isn't over. He then tars as "Calling him" says, and eyes nothing that turn. The call changes nothing else in the game, so it costs no bite, reroll or turn, and changes no die in the hand or still to come. (game.stet, trapper.stet)
-- Tar never takes away your last way out. His first tar doesn't raise the shortfall, even when he's called, and each later one leaves a way out in the turns to come. (game.stet)
-- No strand ever has both tar and a die. After his first, he tars only a strand that he has eyed all turn, and only as the turn ends. Tar never comes off, he joins a game only if he's called, and he never leaves one. (game.stet)
-- No tarred strand has chalk, and neither the end of a turn nor a call takes chalk off any other. A retry has the trapper just if the last game did, and starts him afresh. (night.stet)
-- A fresh net holds the lion, and its cheapest cut takes 10 to 17 dice, which is fewer than any of the three plain circles. (weave.stet)
-- Whatever its address, the page opens on a saved game that it finds to be under way. Reading the save, and telling whether a game is under way, are only tested. (play.stet)
-- No move panics, and nor does the closing comparison. (game.stet, verdict.stet)
+- A turn has at most two bites, and a game at most three rerolls. You lose when the tenth turn ends with the lion still held, and no move changes a game that's over. (game.stet)
+- The dice are fair. Every new game or retry gets new rolls, each is drawn by itself among six faces, and none is used twice. (night.stet, game.stet)
+- A plan has a red path exactly when it wouldn't free the lion. That path joins him to a stake by strands that are neither broken nor chalked. The dice that a plan lacks are the empty slots on its strands. (outlook.stet)
+- A fresh net holds the lion, and its cheapest cut takes 10 to 17 dice. That's fewer than a plain circle beside the lion, between the rings or at the stakes. (weave.stet)
+- If the page reads a saved game that's under way, it starts with that game, even when it's opened by a link. (play.stet)
+- The rules never crash on a bite, a reroll, the end of a turn, a call to the trapper or the closing comparison. (game.stet, verdict.stet)
+
+**The ending**
+
+- The cheapest cut frees the lion, and no cut needs fewer dice by its strands' printed counts. Bites and tar don't change which it is. (cuts.stet, verdict.stet)
+- If you win, your cut is the cheapest one among the strands that you broke. (verdict.stet)
+- If you lose, your nearest cut is the one without tar that has the fewest empty slots, and you're that many dice short. If several tie, it's the cheapest of them. (verdict.stet)
+- Your cut is totaled by printed counts too. A win earns the stars that "Score" gives above, and a loss earns none. (verdict.stet)
+
+**The trapper**
+
+- He tars, eyes and holds back just as his four rules say. Ties go to the lowest-numbered strand, and that Tab reaches it first is only tested. (trapper.stet, game.stet)
+- Tar never takes away your last way out. His first tar doesn't raise the shortfall, even when he's called, and each later one leaves you enough bites for some cut. You may still not roll the dice that it needs. (game.stet)
+- No strand ever has both tar and a die, and tar never comes off. After his first, he tars only a strand that he has eyed all turn, and only as the turn ends. (game.stet)
+- He can be called exactly on turns 1 to 5 of a game that has no trapper and isn't over. He then tars as "Calling him" says, and eyes nothing that turn. (game.stet, trapper.stet)
+- Calling him costs no bite, reroll or turn, and changes no die in your hand or still to come. It doesn't by itself make a game under way. (game.stet, night.stet)
+- He joins a game that has begun only if he's called, and he never leaves one. A retry has him exactly when the last game did, and starts his tarring afresh. (game.stet, night.stet)
+- No tarred strand has chalk. Ending a turn or calling him takes chalk off no other strand. (night.stet)
 
 ### Where the proofs stop
 
-- They don't cover the rest of play.stet or the views, which turn clicks into moves, save the game and draw the answers.
-- Apart from the last, they're about calls that return. A fresh net is drafted again until it passes a check, which runs on every call. That some draft passes is only tested.
-- The dice are as fair as Stet's `Random.below`, which is assumed to be.
+- They cover the game, and not the picture of it. Drawing the net, wording its tags and messages, and turning clicks into moves are only tested. On an upright screen, a few nets are drawn with a knot on a rope that it isn't tied to, so the lion can be free while he looks held (REVIEWS.md).
+- Saving, reading a save and telling whether a game is under way are only tested. So it's tested, and not proved, that a reload or Back takes back no move, and that a link asks before it replaces your game.
+- Apart from the rule about crashes, they say that an answer is right if one comes, and not that it will. A fresh net is drafted again until it passes a check, which runs on every net, and that some draft passes is only tested.
+- The dice are as fair as Stet's `Random.below`, which is assumed to be fair.
 
 ### Checked at run time
 
@@ -97,7 +108,7 @@ A save has the dice to come in it. Its net isn't compared with the one that its 
 - All that the page draws and says, and how clicks, drags and keys become moves. Clicks are tried on every strand of a full net of each size.
 - That the box, "Next net" and a link bring the trapper when they should, and what his line says. His rules are also compared with a slow model, on random tangles, both from the start and when he's called.
 - That the button that calls him shows when it should, and that the game is then his for the box, the record, "Share", a reload and Back.
-- What counts as a game under way. It's proved that a call never turns a game into one.
+- What counts as a game under way.
 - That the mouse and the trapper stand on the board, clear of every tag and of each other. In a run over 5,000 of the largest nets, 99 spots in 100 were within half a tag's height of their own tag, and the farthest was about two tags' heights away.
 - That the page needs no scrolling at 375 by 667, where the board is at least 416 pixels high. A wider font than the tests' may shrink the board a little. "New net" shows all its buttons there too, with a touch screen or without.
 - Which strands are slack, which is tried on random tangles.
@@ -105,8 +116,8 @@ A save has the dice to come in it. Its net isn't compared with the one that its 
 - That "Share" names the net that you're on, which is tried on each size.
 - That a link opens the net that it always has. link.tests has digests of 150 of the first release's nets.
 - That a fresh net has several stakes, and can be won with real rolls. A bot that always sees the quickest cut wins about nine in ten of the largest nets. Against the trapper, whose eye it ignores, it wins a little over half.
-- That tags don't overlap or lie on another rope, and ropes don't cross. The layout tries up to 200 arrangements, and would use the last if none were clear.
-- The tests try a sample of nets. A single run outside them, as native code, tried all 2,999,997 on both boards: every one was woven with all its stakes, and laid out clearly within 79 tries. Repeat that if layout.stet changes, since a net that jams may be one in 20,000.
+- That tags don't overlap or lie on another rope, and ropes don't cross. The layout tries up to 200 arrangements, and would use the last if none were clear. Nothing checks that a knot is clear of the ropes that it isn't tied to.
+- The tests try a sample of nets. A single run outside them, as native code, tried all 2,999,997 on both boards: every one was woven with all its stakes, and passed the layout's checks within 79 tries. Repeat that if layout.stet changes, since a net that jams may be one in 20,000.
 - Saving and its warning, and that no reload or Back returns a placed die to the hand.
 - The record, which is tried with a loss and each number of stars on each size, and with a win and a loss against the trapper.
 - Nothing checks what the sounds are like.
