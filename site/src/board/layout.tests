@@ -89,3 +89,31 @@ test "the most crowded nets don't depend on a lucky seed" (choice: CrowdedChoice
 test "two tags aren't left overlapping because the steps that would part them cancel out" {
   expect faults_with_seed(:great, 3589, :tall, 4095) == []
 }
+
+const once_misleading: List<(Level, NetNumber)> = [
+  (:net, 5368),
+  (:net, 5609),
+  (:net, 7033),
+  (:net, 10_837),
+  (:net, 23_665),
+  (:net, 24_181),
+  (:net, 28_689),
+  (:great, 14_481),
+  (:great, 19_610),
+]
+
+// A knot is 26 wide, and the thickest rope 14.5.
+test "nets that once had a knot on another rope leave half a knot's width" {
+  set_time_limit(2m)
+  for (level, number) in once_misleading {
+    strands = weave(level, number)
+    layout = Layout(strands, level.sides, :tall, number)
+    for knot in net.ends_of(strands).filter(end => end is :knot(_)) {
+      for at, strand in strands {
+        if strand.from == knot or strand.to == knot { continue }
+        (place, rope) = (layout.place(knot), layout.rope(strands, at))
+        expect (place.nearest_on(rope.from, rope.to) - place).length() - 13.0 - 7.25 >= 13.0
+      }
+    }
+  }
+}

@@ -1,6 +1,8 @@
 import test_tabs { BoundingBox, BrowserTab, css, open_tab }
+import ../board/point { Point }
 import ../helpers { bite, end_turn, open_sample, open_trapped, open_woven }
-import ../rules/weave { weave }
+import ../rules/net { End, ends_of }
+import ../rules/weave { NetNumber, weave }
 
 with test_tabs
 
@@ -91,4 +93,57 @@ test "he leaves the net when a bite puts him off, and comes back for the next tu
   expect tab.count(css(".trapper")) == 0
   end_turn(tab)
   expect tab.count(css(".trapper .pot")) == 1
+}
+
+fn open_chalked_on_phone(name: Str, strands: [Int]) -> BrowserTab {
+  tab = open_tab("/?net={name}")
+  tab.set_reduced_motion(true)
+  tab.resize(390, 844)
+  for at in strands { tab.click(css("#strand-{at}")) }
+  tab
+}
+
+// Knots are drawn in the order that the strands first reach them.
+fn knot_box(tab: BrowserTab, number: NetNumber, knot: End) -> BoundingBox {
+  knots = ends_of(weave(:net, number)).filter(end => end is :knot(_))
+  tab.bounding_boxes(css(".knot"))[knots.find(knot) else panic("the net has no such knot")]
+}
+
+// The ends of a strand's rope, in the window's pixels.
+fn rope_ends(tab: BrowserTab, strand: Int) -> List<Point> {
+  board = tab.bounding_box(css(".tall-board"))
+  line = tab.attribute(css("#rope-{strand} .cord"), "d") else ""
+  [x, y, far_x, far_y] = line.split(' ').list().filter_map(word => word.to_float()) else {
+    panic("a rope isn't a line")
+  }
+
+  [Point(x, y), Point(far_x, far_y)].map(
+    point => Point(board.x, board.y) + point * (board.width / 800.0)
+  )
+}
+
+test "the cheapest cut of net-5368 looks like a cut, with knot 1 clear of strand 1" {
+  tab = open_chalked_on_phone("net-5368", [2, 8, 14, 20, 21])
+  expect tab.texts(css(".planner p"))
+    == ["This cut would free him. It lacks 13 dice, and you have 20 bites left."]
+  (knot, rope) = (knot_box(tab, 5368, :knot(0)), rope_ends(tab, 1))
+  middle = Point(knot.x + knot.width / 2.0, knot.y + knot.height / 2.0)
+
+  // No rope is as thick as a knot, so this leaves over half a knot's width between their edges.
+  expect (middle.nearest_on(rope[0], rope[1]) - middle).length() >= 1.5 * knot.width
+}
+
+test "the cheapest cut of net-36162 looks like a cut, with knot 2 clear of every stake" {
+  tab = open_chalked_on_phone("net-36162", [0, 1, 12, 16, 17, 19])
+  expect tab.texts(css(".planner p"))
+    == ["This cut would free him. It lacks 14 dice, and you have 20 bites left."]
+  knot = knot_box(tab, 36_162, :knot(1))
+  with_gap = BoundingBox {
+    x: knot.x - knot.width / 2.0,
+    y: knot.y - knot.width / 2.0,
+    width: 2.0 * knot.width,
+    height: 2.0 * knot.width,
+  }
+
+  for stake in tab.bounding_boxes(css(".stake")) { expect not stake.overlaps(with_gap) }
 }
