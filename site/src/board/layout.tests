@@ -1,62 +1,7 @@
 import ../rules/weave { Level, NetNumber, weave }
+import ./faults { faults, faults_with_seed }
 
-fn side_of(rope: Rope, point: Point) -> F64 {
-  (line, offset) = (rope.to - rope.from, point - rope.from)
-  line.x * offset.y - line.y * offset.x
-}
-
-fn straddles(one: Rope, other: Rope) -> Bool {
-  side_of(one, other.from) * side_of(one, other.to) < -1.0
-}
-
-fn is_within(point: Point, center: Point, size: Point) -> Bool {
-  (point.x - center.x).abs() < size.x / 2.0 and (point.y - center.y).abs() < size.y / 2.0
-}
-
-// Whatever would make the picture hard to read, or suggest a net other than the real one.
-fn faults_with_seed(level: Level, number: NetNumber, shape: Shape, seed: Int) -> List<Text> {
-  strands = weave(level, number)
-  layout = Layout(strands, level.sides, shape, seed)
-  board = Point(shape.width, shape.height)
-  var found = List<Text>()
-  for at, strand in strands {
-    (rope, size) = (layout.rope(strands, at), tag_size(strand.need.count))
-    if not is_within(rope.tag, board / 2.0, board - size) {
-      found.push("tag {at} is off the board")
-    }
-
-    if net.ends_of(strands).any(end => is_within(layout.place(end), rope.tag, size)) {
-      found.push("tag {at} hides a knot")
-    }
-
-    for passing in 0..strands.size {
-      line = layout.rope(strands, passing)
-      if passing != at and is_within(rope.tag.nearest_on(line.from, line.to), rope.tag, size) {
-        found.push("tag {at} lies on rope {passing}")
-      }
-    }
-
-    for earlier in 0..at {
-      other = layout.rope(strands, earlier)
-      if is_within(rope.tag, other.tag, size + tag_size(strands[earlier].need.count)) {
-        found.push("tags {earlier} and {at} overlap")
-      }
-
-      if straddles(rope, other) and straddles(other, rope) {
-        found.push("ropes {earlier} and {at} cross")
-      }
-    }
-  }
-
-  found
-}
-
-// The page seeds a layout with its net's number.
-fn faults(level: Level, number: NetNumber, shape: Shape) -> List<Text> {
-  faults_with_seed(level, number, shape, number)
-}
-
-test "tags have room, and ropes never cross" {
+test "tags have room, ropes never cross, and no knot or stake touches what it isn't tied to" {
   set_time_limit(2m)
   (level, shape) = (each(Level.snare, Level.net, Level.great), each(Shape.wide, Shape.tall))
   for number in 1..=20 { expect faults(level, number, shape) == [] }
