@@ -14,6 +14,12 @@ pub table Shape | width: F64 | height: F64 {
 // The strands that hold the lion start from a noose of this radius.
 pub const noose_radius = 92.0
 
+// Half a knot's width. Things that are any nearer than this look as if they're tied together.
+const least_clearance = 13.0
+
+// How far a rope's drips of tar or its frayed ends reach from its line.
+const rope_reach = 29.0
+
 const margin = 34.0
 const gap = 8.0
 const shake_span = 120.0
@@ -41,8 +47,9 @@ fn index_of(end: End) -> Int {
   }
 }
 
-// Nudging sometimes tangles a crowded net. Then it's spread out again at another angle. A few nets
-// jam at every angle, so after the first tries the web is shaken out of true as well.
+// Nudging sometimes tangles a crowded net, or pushes a knot up against something that it isn't tied
+// to. Then the net is spread out again at another angle. A few nets jam at every angle, so after
+// the first tries the web is shaken out of true as well.
 pub fn Layout.new(strands: [Strand], sides: Int, shape: Shape, seed: Int) -> Layout {
   var rng = random.new(seed)
   var tries = 0
@@ -51,8 +58,9 @@ pub fn Layout.new(strands: [Strand], sides: Int, shape: Shape, seed: Int) -> Lay
     var layout = Layout { shape, places, shares: List.filled(strands.size, 0.5) }
     if tries >= even_tries { layout.shake(strands, edit rng) }
     has_room = layout.settle(strands)
+    is_clear = has_room and not layout.is_tangled(strands) and not layout.has_false_tie(strands)
     tries += 1
-    if (has_room and not layout.is_tangled(strands)) or tries == max_tries { return layout }
+    if is_clear or tries == max_tries { return layout }
   }
 }
 
@@ -84,6 +92,39 @@ fn Layout.is_tangled(self, strands: [Strand]) -> Bool {
 fn Rope.separates_ends_of(self, other: Rope) -> Bool {
   line = @to - @from
   line.cross(other.from - @from) * line.cross(other.to - @from) < 0.0
+}
+
+// Whether an end is too near another, or a strand that isn't tied to it.
+fn Layout.has_false_tie(self, strands: [Strand]) -> Bool {
+  ends = net.ends_of(strands)
+  for end in ends {
+    (place, reach) = (@place(end), corner(end).length() + least_clearance)
+    for other in ends {
+      if other == end { continue }
+      if (@place(other) - place).length() < reach + corner(other).length() { return true }
+    }
+
+    for at, strand in strands {
+      if strand.from == end or strand.to == end { continue }
+      rope = @rope(strands, at)
+      if (place.nearest_on(rope.from, rope.to) - place).length() < reach + rope_reach {
+        return true
+      }
+
+      tag_reach = tag_size(strand.need.count) / 2.0 + Point(least_clearance, least_clearance)
+      if escape(place, rope.tag, tag_reach + corner(end)) != Point {} { return true }
+    }
+  }
+
+  false
+}
+
+// The step from an end's place to a corner of its picture, no part of which is farther away. The
+// lion's is to the outside of his noose.
+table corner(end: End) -> Point {
+  :lion     => Point(70.0, 70.0)
+  :knot(_)  => Point(13.0, 13.0)
+  :stake(_) => Point(25.0, 30.0)
 }
 
 pub fn Layout.place(self, end: End) -> Point { @places[index_of(end)] }
