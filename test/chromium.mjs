@@ -107,23 +107,29 @@ class Tab {
     await this.waitFor(".tag");
   }
 
-  async click(selector) {
+  async mouse(type, selector) {
     const point = await this.run(selector => {
-      const element = document.querySelector(selector);
-      element.scrollIntoView({ block: "nearest" });
-      const { x, y, width, height } = element.getBoundingClientRect();
+      const { x, y, width, height } = document.querySelector(selector).getBoundingClientRect();
       return { x: x + width / 2, y: y + height / 2 };
     }, selector);
-    for (const type of ["mousePressed", "mouseReleased"]) {
-      await this.send("Input.dispatchMouseEvent", { type, ...point, button: "left", clickCount: 1 });
-    }
+    await this.send("Input.dispatchMouseEvent", { type, ...point, button: "left", clickCount: 1 });
+  }
+
+  async click(selector) {
+    await this.mouse("mousePressed", selector);
+    await this.mouse("mouseReleased", selector);
 
     // A hover would change the looks of what was clicked.
     await this.send("Input.dispatchMouseEvent", { type: "mouseMoved", x: 0, y: 0 });
   }
+
+  async startDrag(from, to) {
+    await this.mouse("mousePressed", from);
+    await this.mouse("mouseMoved", to);
+  }
 }
 
-// Calls `steps` with a function that opens a tab on the site.
+// Calls `steps` with a function that opens a tab on the site, in place of the last one.
 export async function withChromium(site, steps) {
   const server = await serve(site);
   const profile = mkdtempSync(join(tmpdir(), "lion-"));
@@ -134,8 +140,10 @@ export async function withChromium(site, steps) {
   );
   const send = connect(browser);
 
+  let targetId;
   async function open(address, { width = 1280, height = 800, touch = false, media = {} } = {}) {
-    const { targetId } = await send("Target.createTarget", { url: "about:blank" });
+    if (targetId) await send("Target.closeTarget", { targetId });
+    ({ targetId } = await send("Target.createTarget", { url: "about:blank" }));
     const { sessionId } = await send("Target.attachToTarget", { targetId, flatten: true });
     const tab = new Tab((method, params) => send(method, params, sessionId));
     const features = Object.entries({ "prefers-reduced-motion": "reduce", ...media }).map(([name, value]) => ({ name, value }));

@@ -1,5 +1,6 @@
 #!/usr/bin/env node
 // Looks at the page's pixels under a high-contrast theme, dark and light.
+import { readFileSync, readdirSync } from "node:fs";
 import { setTimeout as sleep } from "node:timers/promises";
 import { withChromium } from "./chromium.mjs";
 
@@ -103,9 +104,147 @@ async function theEndingShowsTheChosenCut(open, theme) {
   expect(`${standingOut}` === "0,1,9,12,18,22", `${theme}: the tags that stand out are [${standingOut}]`);
 }
 
+// Every state that a view shows by a class, and those that it shows by an attribute.
+const marks = [
+  ...new Set(
+    readdirSync("site/src", { recursive: true })
+      .filter(name => name.endsWith(".stet"))
+      .flatMap(name => readFileSync(`site/src/${name}`, "utf8").match(/(?<=\bclass)\.[\w-]+(?==)/g) ?? []),
+  ),
+  '[aria-pressed="true"]',
+  "[disabled]",
+];
+
+async function bite(tab, place, strand) {
+  await tab.click(`#die-${place}`);
+  await tab.click(`#strand-${strand}`);
+}
+
+// Between them, these have to show every mark.
+const scenes = {
+  async "holding a die"(open, theme) {
+    const tab = await deal(open, theme, "great-7-trapper", [6, 1, 2]);
+    await tab.click("#strand-4");
+    await bite(tab, 0, 5);
+    await tab.click("#die-1");
+    return tab;
+  },
+  async "dragging a die"(open, theme) {
+    const tab = await deal(open, theme, "great-690", [6, 1, 2]);
+    await tab.click("#die-0");
+    await tab.startDrag("#die-0", ".fits:not(.slack)");
+    return tab;
+  },
+  async "after both bites"(open, theme) {
+    const tab = await deal(open, theme, "great-7", [6, 1, 2]);
+    await bite(tab, 0, 21);
+    await bite(tab, 1, 2);
+    return tab;
+  },
+  async "after a win"(open, theme) {
+    const turns = [[1, 1, 0, 0], [1, 2, 0, 1], [2, 2, 1, 9], [2, 5, 9, 12], [5, 5, 12, 12], [1, 1, 18, 18], [1, 1, 18, 22], [2, 3, 22, 22]];
+    const tab = await deal(open, theme, "great-7", turns.flatMap(([first, second]) => [first, second, 4]));
+    for (const [turn, [, , ...strands]] of turns.entries()) {
+      if (turn > 0) await endTurn(tab);
+      for (const [place, strand] of strands.entries()) await bite(tab, place, strand);
+    }
+
+    await tab.waitFor(".again .primary:enabled");
+    return tab;
+  },
+  async "in the rules"(open, theme) {
+    const tab = await deal(open, theme, "great-7");
+    await tab.click(".toolbar button:nth-child(1)");
+    return tab;
+  },
+  async "in New net"(open, theme) {
+    const tab = await deal(open, theme, "great-7");
+    await tab.click(".toolbar button:nth-child(2)");
+    return tab;
+  },
+};
+
+// For each sort of element that has a mark, how many pixels change when the mark is taken off.
+async function markSizes(tab) {
+  const names = await tab.run(marks => {
+    window.marked = new Map();
+    for (const mark of marks) {
+      for (const element of (document.querySelector("dialog[open]") ?? document).querySelectorAll(mark)) {
+        const pressed = element.closest('[aria-pressed="true"]') ? ", pressed" : "";
+        marked.set(`${mark} on <${element.localName} class="${element.classList}">${pressed}`, { element, mark });
+      }
+    }
+
+    return [...marked.keys()];
+  }, marks);
+
+  const before = await tab.picture(), sizes = new Map();
+  for (const name of names) {
+    const box = await tab.run(name => {
+      const { element, mark } = marked.get(name), box = element.getBoundingClientRect().toJSON();
+      const attribute = mark.startsWith(".") ? "class" : mark.match(/[\w-]+/)[0], value = element.getAttribute(attribute);
+      window.putBack = () => element.setAttribute(attribute, value);
+      if (mark.startsWith(".")) element.classList.remove(mark.slice(1));
+      else element.removeAttribute(attribute);
+      return box;
+    }, name);
+    const [was, is] = [before, await tab.picture()].map(picture => picture(grown(box, 12)));
+    sizes.set(name, was.filter((color, at) => differ(color, is[at])).length);
+    await tab.run(() => putBack());
+  }
+
+  return sizes;
+}
+
+// Each line of words that's in view and isn't on a disabled button, and each die and empty slot.
+function thingsToRead(tab) {
+  return tab.run(() => {
+    const top = document.querySelector("dialog[open]") ?? document.body, found = [];
+    const walker = document.createTreeWalker(top, NodeFilter.SHOW_TEXT), range = new Range();
+    while (walker.nextNode()) {
+      const { data, parentElement } = walker.currentNode;
+      if (!data.trim() || parentElement.closest(":disabled, .sr-only") || !parentElement.checkVisibility()) continue;
+      range.selectNode(walker.currentNode);
+      for (const box of range.getClientRects()) found.push({ name: `"${data}"`, box: box.toJSON(), least: 4.5 });
+    }
+
+    for (const element of top.querySelectorAll(".slot, .rolled:enabled, .dice span")) {
+      found.push({ name: `a shape in ${element.closest("[id]")?.id ?? "a dialog"}`, box: element.getBoundingClientRect().toJSON(), least: 3 });
+    }
+
+    const dragged = document.querySelector(".dragging");
+    return found.filter(({ box }) => box.bottom < top.getBoundingClientRect().bottom && box.width > 2
+      && !document.elementsFromPoint(box.x + box.width / 2, box.y + box.height / 2).includes(dragged));
+  });
+}
+
+async function whatShowsWithoutTheThemeShowsWithIt(open) {
+  const unseen = new Set(marks);
+  for (const [scene, setUp] of Object.entries(scenes)) {
+    // One mark can hide another, and then only a few stray pixels change.
+    const usual = [...await markSizes(await setUp(open, undefined))].filter(([, size]) => size >= 20);
+    for (const [name] of usual) unseen.delete(name.split(" ")[0]);
+    for (const theme of themes) {
+      const tab = await setUp(open, theme), picture = await tab.picture();
+      for (const { name, box, least } of await thingsToRead(tab)) {
+        expect(legibility(picture(box)) >= least, `${theme}, ${scene}: ${name} can't be made out`);
+      }
+
+      const sizes = await markSizes(tab);
+      for (const [name, size] of usual) {
+        expect(sizes.get(name) >= size / 4, `${theme}, ${scene}: ${name} changes ${sizes.get(name)} pixels, and usually ${size}`);
+      }
+    }
+  }
+
+  expect(unseen.size === 0, `no scene shows ${[...unseen]}`);
+}
+
 await withChromium(process.env.SITE, async open => {
   for (const theme of themes) {
     await tagsShowTheirSlotsAndGlow(open, theme);
     await theEndingShowsTheChosenCut(open, theme);
   }
+
+  await whatShowsWithoutTheThemeShowsWithIt(open);
 });
