@@ -1,17 +1,18 @@
-// Looks over every net that a link can name, on both boards. It takes over an hour on four cores,
+// Looks over every net that a link can name, on both boards. It takes about an hour on four cores,
 // and should be run whenever the layout changes, since a net that jams may be one in 20,000.
 import parallel
-import /site/src/board/faults { faults }
-import /site/src/board/layout { Shape }
-import /site/src/rules/weave { Level, NetNumber, max_net_number }
+import /site/src/board/faults { faults_in }
+import /site/src/board/layout { Layout, Shape }
+import /site/src/rules/weave { Level, NetNumber, max_net_number, weave }
 
 const batch_size = 20_000
 
 fn report(level: Level, number: NetNumber) -> List<Text> {
-  Shape.all.flat_map(
-    shape => faults(level, number, shape)
-      .map(fault => "{level.name}-{number}, {shape.name}: {fault}")
-  )
+  strands = weave(level, number)
+  Shape.all.flat_map(shape => {
+    faults = faults_in(Layout(strands, level.sides, shape, number), strands)
+    faults.map(fault => "{level.name}-{number}, {shape.name}: {fault}")
+  })
 }
 
 fn main() -> u8 {
@@ -25,7 +26,7 @@ fn main() -> u8 {
       }
     }
 
-    Console.print("{count.with_noun("fault", "faults")} in numbers 1 to {first + size - 1}")
+    Log.line("faults in numbers 1 to {first + size - 1}: {count}")
   }
 
   if count == 0 { 0 } else { 1 }

@@ -1,9 +1,8 @@
 // Looks a layout over, for layout.tests and slow/every_net.stet. The page doesn't use it. It has
 // its own measures, so that a slip in the layout's doesn't hide itself.
 import ../rules/net { End, Strand, ends_of }
-import ../rules/weave { Level, NetNumber, weave }
 import ../words { end_name }
-import ./layout { Layout, Rope, Shape, tag_size }
+import ./layout { Layout, Rope, tag_size }
 import ./point { Point }
 
 fn side_of(rope: Rope, point: Point) -> F64 {
@@ -80,10 +79,8 @@ fn false_ties(layout: Layout, strands: [Strand]) -> List<Text> {
 }
 
 // Whatever would make the picture hard to read, or suggest a net other than the real one.
-pub fn faults_with_seed(level: Level, number: NetNumber, shape: Shape, seed: Int) -> List<Text> {
-  strands = weave(level, number)
-  layout = Layout(strands, level.sides, shape, seed)
-  board = Point(shape.width, shape.height)
+pub fn faults_in(layout: Layout, strands: [Strand]) -> List<Text> {
+  board = Point(layout.shape.width, layout.shape.height)
   var found = List<Text>()
   for at, strand in strands {
     (rope, size) = (layout.rope(strands, at), tag_size(strand.need.count))
@@ -115,9 +112,4 @@ pub fn faults_with_seed(level: Level, number: NetNumber, shape: Shape, seed: Int
   }
 
   found + false_ties(layout, strands)
-}
-
-// The page seeds a layout with its net's number.
-pub fn faults(level: Level, number: NetNumber, shape: Shape) -> List<Text> {
-  faults_with_seed(level, number, shape, number)
 }

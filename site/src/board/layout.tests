@@ -1,5 +1,15 @@
 import ../rules/weave { Level, NetNumber, weave }
-import ./faults { faults, faults_with_seed }
+import ./faults { faults_in }
+
+fn faults_with_seed(level: Level, number: NetNumber, shape: Shape, seed: Int) -> List<Text> {
+  strands = weave(level, number)
+  faults_in(Layout(strands, level.sides, shape, seed), strands)
+}
+
+// The page seeds a layout with its net's number.
+fn faults(level: Level, number: NetNumber, shape: Shape) -> List<Text> {
+  faults_with_seed(level, number, shape, number)
+}
 
 test "tags have room, ropes never cross, and no knot or stake touches what it isn't tied to" {
   set_time_limit(2m)
