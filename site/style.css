@@ -88,6 +88,13 @@ h1 { margin: 0; font-size: 2rem; color: var(--gold); }
   .panel { gap: 0.4rem; }
 }
 
+/* A contrast theme colors the words and buttons. The board is a picture, so it keeps its own colors. */
+@media (forced-colors: active) {
+  .stage { forced-color-adjust: none; border-radius: var(--radius); background: #223e55; }
+  button { outline-color: CanvasText; }
+  button.primary:enabled { forced-color-adjust: none; background: Highlight; color: HighlightText; }
+}
+
 @media (prefers-reduced-motion: reduce) {
   * { animation: none !important; transition: none !important; }
 }

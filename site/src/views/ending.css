@@ -53,3 +53,10 @@ i { box-sizing: border-box; width: 12px; height: 12px; border: 1.5px solid; bord
   i { width: 8px; height: 8px; border-width: 1px; border-radius: 2px; }
   .again button { min-height: 2.4rem; padding-block: 0; }
 }
+
+@media (forced-colors: active) {
+  .stars :not(.earned) > :global(svg) { fill: none; }
+  .cut { forced-color-adjust: none; border-color: ButtonText; background: ButtonFace; color: ButtonText; }
+  .cut[aria-pressed="true"] { border-color: Highlight; background: Highlight; color: HighlightText; }
+  .cut small { color: inherit; }
+}

@@ -39,3 +39,7 @@
 @media (orientation: portrait), (max-height: 32rem) {
   .hand { gap: 0.5rem; --side: min(3.1rem, 13vw); }
 }
+
+@media (forced-colors: active) {
+  .rolled:disabled { --die: gray; opacity: 0.6; }
+}

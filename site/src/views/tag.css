@@ -89,3 +89,10 @@
 .crossed :global(svg) { display: block; width: 100%; height: 100%; stroke-width: 3.5; }
 
 @keyframes land { from { scale: 2.2; opacity: 0; } }
+
+@media (forced-colors: active) {
+  .tag { outline-color: #fff; }
+  .slot:not(.filled, .crossed) { box-shadow: inset 0 0 0 max(1px, 2.5 * var(--unit)) var(--ink); }
+  .forced { --pip: var(--ink); }
+  .tag.slack:not(.over) { filter: brightness(0.78); }
+}

@@ -11,3 +11,7 @@ button:not(:hover) { background: none; }
 @media (orientation: portrait) and (max-height: 50rem) {
   button { min-height: 1.9rem; padding-block: 0; }
 }
+
+@media (forced-colors: active) {
+  button[aria-pressed="true"] { background: Highlight; color: HighlightText; }
+}

@@ -17,3 +17,7 @@ p { margin: 0; color: #fff; line-height: 1.35; }
   .trapper-line { min-height: 2.2rem; padding: 0 0.6rem; border-radius: 12px; font-size: 0.78rem; }
   p { line-height: 1.2; }
 }
+
+@media (forced-colors: active) {
+  .eyeing { border-color: Highlight; }
+}
