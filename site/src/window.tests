@@ -1,0 +1,61 @@
+// How the page fits windows of every size.
+import test_tabs { BrowserTab, css, open_blank_tab, wait }
+import ./helpers { dice_on, die, hand, saved_night, tag }
+
+with test_tabs
+
+fn open_window(name: Str, width: Int, height: Int, has_touch: Bool) -> BrowserTab {
+  tab = open_blank_tab()
+  if has_touch { tab.add_touch_screen() }
+  tab.set_reduced_motion(true)
+  tab.resize(width, height)
+  tab.store(:local, "sound", "false")
+  tab.visit("/?net={name}")
+  tab
+}
+
+fn least_tag_height(tab: BrowserTab) -> F64 {
+  heights = tab.bounding_boxes(css(".tag:not(.slack)")).map(box => box.height)
+  heights.min() else panic("the net has no tags")
+}
+
+// Returns the strand that took the die.
+fn place_first_die(tab: BrowserTab) -> Int {
+  game = saved_night(tab).game
+  face = game.die(0) else panic("the first die has gone")
+  strand = List.filled_by(game.strands.size, at => Int(at)).first_where(at => game.fits(face, at))
+    else panic("the first die fits nowhere")
+  tab.click(die(0))
+  tab.click(tag(strand))
+  expect dice_on(tab, strand) == [Int(face)]
+  strand
+}
+
+test "in a small window, tags are 24 pixels high and a die can be placed" {
+  set_time_limit(2m)
+  (width, height) = each((320, 320), (412, 400), (568, 320), (560, 540), (683, 650), (800, 600))
+  tab = open_window("great-7", width, height, each(false, true))
+  expect least_tag_height(tab) >= 24.0
+  expect not tab.overflows_horizontally(css("html"))
+  _ = place_first_die(tab)
+}
+
+test "a die, the chalk and the hand stay as they were while the window changes" {
+  set_time_limit(2m)
+  tab = open_window("great-7", 1280, 800, false)
+  bitten = place_first_die(tab)
+  tab.click(tag(27))
+  (placed, left) = (dice_on(tab, bitten), hand(tab))
+  for (width, height) in [(412, 400), (390, 844), (1280, 800)] {
+    tab.resize(width, height)
+    wait(1s)
+    expect dice_on(tab, bitten) == placed and hand(tab) == left
+    expect tab.count(css(".tag.chalked")) == 1 and tab.count(css("#strand-27.chalked")) == 1
+    ropes = tab.bounding_boxes(css(".strand"))
+    for at, box in tab.bounding_boxes(css(".tag")) {
+      (x, y) = (box.x + box.width / 2.0, box.y + box.height / 2.0)
+      expect -1.0 < x - ropes[at].x < ropes[at].width + 1.0
+      expect -1.0 < y - ropes[at].y < ropes[at].height + 1.0
+    }
+  }
+}
