@@ -59,3 +59,23 @@ test "a die, the chalk and the hand stay as they were while the window changes" 
     }
   }
 }
+
+test "on a phone held sideways, all the controls show without scrolling" {
+  set_time_limit(2m)
+  (width, height, board_width) =
+    each((640, 360, 301.0), (667, 375, 328.0), (844, 390, 486.0), (932, 430, 538.0))
+  tab = open_window("great-7-trapper", width, height, true)
+  expect tab.bounding_box(css(".board")).width.round() >= board_width
+
+  // The plan's line is at its longest when it has "Clear" beside it.
+  for chalk in [List<Int>(), [1]] {
+    for at in chalk { tab.click(tag(at)) }
+    expect tab.bounding_box(css(".table")).height <= F64(height)
+    boxes = tab.bounding_boxes(css(".toolbar button, .tray, .trapper-line, .planner"))
+    expect boxes.size == 7
+    for box in boxes {
+      expect box.x >= 0.0 and box.x + box.width <= F64(width)
+      expect box.y >= 0.0 and box.y + box.height <= F64(height)
+    }
+  }
+}
