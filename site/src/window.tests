@@ -1,6 +1,6 @@
 // How the page fits windows of every size.
 import test_tabs { BrowserTab, css, open_blank_tab, wait }
-import ./helpers { dice_on, die, hand, saved_night, tag }
+import ./helpers { dice_on, die, end_turn, hand, saved_night, tag }
 
 with test_tabs
 
@@ -77,5 +77,61 @@ test "on a phone held sideways, all the controls show without scrolling" {
       expect box.x >= 0.0 and box.x + box.width <= F64(width)
       expect box.y >= 0.0 and box.y + box.height <= F64(height)
     }
+  }
+}
+
+// These lie on both sides of each size at which the styles change, and at some between.
+const window_widths = [320, 321, 412, 480, 481, 639, 640, 641, 700, 767, 768, 863, 864, 1024]
+const window_heights = [320, 450, 451, 512, 513, 640, 800, 801]
+
+// The page clips what spills over its sides, so it's not enough that it doesn't scroll sideways.
+fn faults_in_window(tab: BrowserTab, width: Int, height: Int) -> List<Text> {
+  tab.resize(width, height)
+  var found = List<Text>()
+  page = tab.bounding_box(css(".table"))
+  if tab.overflows_horizontally(css("html, .panel, .panel section, .panel button:not(.rolled)")) {
+    found.push("something is too wide")
+  }
+
+  boxes = tab.bounding_boxes(css(".board, .horizon, h1, .panel p, button:not(.tag)"))
+  for at, box in boxes {
+    is_within = box.x >= -0.5
+      and box.x + box.width <= page.x + page.width + 0.5
+      and box.y >= page.y
+      and box.y + box.height <= page.y + page.height
+    if not is_within { found.push("{box} is off the page") }
+    if boxes[..at].any(other => other.overlaps(box)) { found.push("{box} is on something else") }
+  }
+
+  may_be_small = width >= 640 and height <= 450
+  tags = tab.bounding_boxes(css(".tag:not(.slack, .over), .tag.shown"))
+  if not may_be_small and tags.any(box => box.height < 24.0) { found.push("the tags are small") }
+  found.map(fault => "at {width} by {height}, {fault}")
+}
+
+test "in any window, tags can be read and every control is on the page" {
+  set_time_limit(5m)
+  tab = open_window("great-7-trapper", 1280, 800, each(false, true))
+  tab.click(tag(1))
+
+  // The last turn has the longest label on its button, and after it comes the ending.
+  for _ in 0..each(9, 10) { end_turn(tab) }
+  for width in window_widths {
+    expect window_heights.flat_map(height => faults_in_window(tab, width, height)) == []
+  }
+}
+
+test "in any window, the dialogs' buttons can be reached" {
+  set_time_limit(2m)
+  (width, height) = each((320, 320), (568, 320), (844, 390))
+  tab = open_window("great-7", width, height, each(false, true))
+  for name in ["Rules", "New net"] {
+    tab.click(name)
+    frame = tab.bounding_box(css("dialog"))
+    expect frame.x >= 0.0 and frame.x + frame.width <= F64(width)
+    expect frame.y >= 0.0 and frame.y + frame.height <= F64(height)
+    expect not tab.overflows_horizontally(css("dialog"))
+    tab.click("Back to the net")
+    expect tab.count(css("dialog")) == 0
   }
 }
