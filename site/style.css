@@ -48,8 +48,9 @@ h1 { margin: 0; font-size: 2rem; color: var(--gold); }
 .panel { grid-area: panel; z-index: 1; display: grid; gap: 0.9rem; align-content: start; }
 .stage { grid-area: stage; container-type: size; display: grid; place-items: center; }
 
-/* Upright, the net goes between the hunters and the dice. play.stet turns it at the same point. */
-@media (orientation: portrait) {
+/* With no room beside the dice, the net goes between them and the hunters. play.stet turns it upright
+   there, and 25rem of height then makes a tag at least 24 pixels high. */
+@media (orientation: portrait), (width < 40rem) {
   .table {
     grid-template:
       "masthead" auto
@@ -67,7 +68,7 @@ h1 { margin: 0; font-size: 2rem; color: var(--gold); }
 }
 
 /* On a short phone the hunters move up beside the title, since a smaller net couldn't be read. */
-@media (orientation: portrait) and (max-height: 50rem) {
+@media ((orientation: portrait) or (width < 40rem)) and (max-height: 50rem) {
   .table {
     grid-template:
       "masthead horizon" auto
@@ -82,7 +83,8 @@ h1 { margin: 0; font-size: 2rem; color: var(--gold); }
   h1 { font-size: 1rem; line-height: 1; }
 }
 
-@media (orientation: landscape) and (max-height: 32rem) {
+/* In a short or narrow window, the panel gives up some of its room to the net beside it. */
+@media (orientation: landscape) and (width >= 40rem) and ((max-height: 32rem) or (width < 54rem)) {
   .table { grid-template-columns: minmax(0, 1fr) 20rem; gap: 0.4rem; min-height: max(100dvh, 22rem); padding: 0.4rem; }
   h1 { font-size: 1.25rem; }
   .panel { gap: 0.4rem; }

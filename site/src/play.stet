@@ -134,9 +134,14 @@ task catch_up {
   }
 }
 
-// style.css rearranges the page at the same point.
+// The upright board is for wherever style.css puts the net above the dice, or leaves it too narrow
+// for a wide board's tags to be 24 pixels high. A phone that's held sideways keeps the wide one.
 fn shape_for_window() -> Shape {
-  if Window.matches_media("(orientation: portrait)") { :tall } else { :wide }
+  is_above = Window.matches_media("(orientation: portrait), (width < 40rem)")
+  is_narrow = Window.matches_media(
+    "(width < 48rem) and (height > 450px), (width < 54rem) and (height > 32rem)"
+  )
+  if is_above or is_narrow { :tall } else { :wide }
 }
 
 task follow_window {

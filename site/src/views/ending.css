@@ -41,7 +41,7 @@ i { box-sizing: border-box; width: 12px; height: 12px; border: 1.5px solid; bord
 
 @keyframes arrive { from { opacity: 0; translate: 0 1rem; } }
 
-@media (orientation: portrait), (max-height: 32rem) {
+@media (orientation: portrait), (max-height: 32rem), (width < 54rem) {
   .ending { display: flex; flex-wrap: wrap; align-items: center; justify-content: center; gap: 0.25rem 0.6rem; padding: 0.4rem; border-radius: 12px; }
   .summary, .cuts, .again { width: 100%; }
   h2 { font-size: 1.3rem; line-height: 1.1; }

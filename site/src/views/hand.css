@@ -36,7 +36,7 @@
   70% { transform: rotate(12deg) scale(1.05); opacity: 1; }
 }
 
-@media (orientation: portrait), (max-height: 32rem) {
+@media (orientation: portrait), (max-height: 32rem), (width < 54rem) {
   .hand { gap: 0.5rem; --side: min(3.1rem, 13vw); }
 }
 

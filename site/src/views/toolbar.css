@@ -8,7 +8,7 @@ button:not(:hover) { background: none; }
   .toolbar span { position: absolute; width: 1px; height: 1px; overflow: hidden; clip-path: inset(50%); }
 }
 
-@media (orientation: portrait) and (max-height: 50rem) {
+@media ((orientation: portrait) or (width < 40rem)) and (max-height: 50rem) {
   button { min-height: 1.9rem; padding-block: 0; }
 }
 

@@ -20,7 +20,7 @@ p { margin: 0; text-align: center; }
 .throws { display: grid; grid-template-columns: 1fr 1fr; gap: 0.6rem; }
 .throws button { min-height: 2.75rem; white-space: nowrap; }
 
-@media (orientation: portrait), (max-height: 32rem) {
+@media (orientation: portrait), (max-height: 32rem), (width < 54rem) {
   .tray { grid-template: "bites throws" "hand throws" "advice advice" / 1fr auto; gap: 0.3rem 0.6rem; padding: 0.5rem 0.5rem 0.25rem; }
   .bites { grid-area: bites; font-size: 0.7rem; }
   .throws { grid-area: throws; grid-template-columns: 1fr; gap: 0.35rem; }
@@ -28,7 +28,7 @@ p { margin: 0; text-align: center; }
   .advice { grid-area: advice; min-height: 2.5em; font-size: 0.85rem; line-height: 1.25; }
 }
 
-@media (orientation: portrait) and (max-height: 50rem) {
+@media ((orientation: portrait) or (width < 40rem)) and (max-height: 50rem) {
   .tray { gap: 0.15rem 0.6rem; padding: 0.3rem 0.4rem 0.1rem; border-radius: 12px; }
   .bites { line-height: 1.2; }
   .throws { gap: 0.25rem; }
