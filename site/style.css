@@ -45,7 +45,7 @@ dialog { background: var(--panel); }
 h2 { font-family: var(--font-heading); }
 h1 { margin: 0; font-size: 2rem; color: var(--gold); }
 
-.panel { grid-area: panel; z-index: 1; display: grid; gap: 0.9rem; align-content: start; }
+.panel { grid-area: panel; z-index: 1; display: grid; grid-template-columns: minmax(0, 1fr); gap: 0.9rem; align-content: start; }
 .stage { grid-area: stage; container-type: size; display: grid; place-items: center; }
 
 /* With no room beside the dice, the net goes between them and the hunters. play.stet turns it upright

@@ -1,6 +1,7 @@
 // How the page fits windows of every size.
 import test_tabs { BrowserTab, css, open_blank_tab, wait }
 import ./helpers { dice_on, die, end_turn, hand, saved_night, tag }
+import ./rules/outlook { nearest_cut }
 
 with test_tabs
 
@@ -67,8 +68,8 @@ test "on a phone held sideways, all the controls show without scrolling" {
   tab = open_window("great-7-trapper", width, height, true)
   expect tab.bounding_box(css(".board")).width.round() >= board_width
 
-  // The plan's line is at its longest when it has "Clear" beside it.
-  for chalk in [List<Int>(), [1]] {
+  // The plan's line is at its longest for a whole cut, and then has "Clear" beside it.
+  for chalk in [List<Int>(), nearest_cut(saved_night(tab).game).strands] {
     for at in chalk { tab.click(tag(at)) }
     expect tab.bounding_box(css(".table")).height <= F64(height)
     boxes = tab.bounding_boxes(css(".toolbar button, .tray, .trapper-line, .planner"))

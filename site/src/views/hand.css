@@ -1,9 +1,10 @@
-.hand { display: flex; justify-content: center; gap: 1.1rem; --side: 4.75rem; }
+/* The dice shrink if the buttons beside them need the room. */
+.hand { display: grid; grid-template-columns: repeat(3, minmax(0, var(--side))); justify-content: center; gap: 1.1rem; --side: 4.75rem; }
 
 .rolled, .gap {
   box-sizing: border-box;
-  width: var(--side);
-  height: var(--side);
+  width: 100%;
+  aspect-ratio: 1;
   padding: 0;
   border-radius: 20%;
 }

@@ -21,7 +21,7 @@ p { margin: 0; text-align: center; }
 .throws button { min-height: 2.75rem; white-space: nowrap; }
 
 @media (orientation: portrait), (max-height: 32rem), (width < 54rem) {
-  .tray { grid-template: "bites throws" "hand throws" "advice advice" / 1fr auto; gap: 0.3rem 0.6rem; padding: 0.5rem 0.5rem 0.25rem; }
+  .tray { grid-template: "bites throws" "hand throws" "advice advice" / minmax(0, 1fr) auto; gap: 0.3rem 0.6rem; padding: 0.5rem 0.5rem 0.25rem; }
   .bites { grid-area: bites; font-size: 0.7rem; }
   .throws { grid-area: throws; grid-template-columns: 1fr; gap: 0.35rem; }
   .throws button { min-height: 2.4rem; padding-block: 0; }
