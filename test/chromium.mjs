@@ -141,14 +141,13 @@ export async function withChromium(site, steps) {
   const send = connect(browser);
 
   let targetId;
-  async function open(address, { width = 1280, height = 800, touch = false, media = {} } = {}) {
+  async function open(address, media) {
     if (targetId) await send("Target.closeTarget", { targetId });
     ({ targetId } = await send("Target.createTarget", { url: "about:blank" }));
     const { sessionId } = await send("Target.attachToTarget", { targetId, flatten: true });
     const tab = new Tab((method, params) => send(method, params, sessionId));
     const features = Object.entries({ "prefers-reduced-motion": "reduce", ...media }).map(([name, value]) => ({ name, value }));
-    await tab.send("Emulation.setDeviceMetricsOverride", { width, height, deviceScaleFactor: 1, mobile: touch });
-    await tab.send("Emulation.setTouchEmulationEnabled", { enabled: touch });
+    await tab.send("Emulation.setDeviceMetricsOverride", { width: 1280, height: 800, deviceScaleFactor: 1, mobile: false });
     await tab.send("Emulation.setEmulatedMedia", { features });
     await tab.send("Page.navigate", { url: `http://127.0.0.1:${server.address().port}${address}` });
     await tab.waitFor(".tag");

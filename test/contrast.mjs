@@ -45,7 +45,7 @@ async function colorOf(tab, selector) {
 // Opens a net with dice that come up as given, three to a throw, and then all as fours.
 async function deal(open, theme, net, rolls = []) {
   const media = theme ? { "forced-colors": "active", "prefers-color-scheme": theme } : {};
-  const tab = await open(`/?net=${net}`, { media });
+  const tab = await open(`/?net=${net}`, media);
   await tab.run(rolls => {
     const night = JSON.parse(sessionStorage.night);
     night.game.rolls = night.game.rolls.map((_, at) => rolls[at] ?? 4);
