@@ -5,13 +5,9 @@ A solo dice game on a rope net. You're the mouse, and you have ten turns to cut 
 It's a page of HTML and SVG, written in Stet. Stet's pages are experimental, and this one has been tried only in Chromium.
 
     stet run --watch    # serves the page, and needs Node 22.15 or later
-    stet test           # runs the tests, some of them in Chromium
+    stet test           # runs the tests, some of them in Chromium. With --scripts, those of contrast themes too
     stet prove          # proves the claims
     stet release        # writes the site to site/dist
-
-## Open question
-
-- **What should a called trapper tar, if bites have made his usual strand unsafe?** The ticket has him tar as he does before turn 1. But by then that strand may have a die, or tarring it may raise the shortfall, and even take away your last way out. The older rules forbid all three, so they win: he goes on to the next strand that rule 1 allows, and may tar nothing. If he should be allowed to raise the shortfall while he leaves a way out, say so.
 
 ## Decided by the owner
 
@@ -20,6 +16,10 @@ It's a page of HTML and SVG, written in Stet. Stet's pages are experimental, and
 - **A link may lose a game that can't be saved,** as a reload does. The browser's "Leave site?" isn't used.
 - **Closing a tab ends its game.**
 - **Cheating doesn't matter in a solo game.** A copied tab has the same dice to come, so a player can look ahead there, and an edited save can do more.
+- **A called trapper may not raise the shortfall.**
+- **The trapper may stand on a stake** in a crowded spot.
+- **A result that can't be saved to the record gets no warning.**
+- **A screen reader isn't told which strands make up a cut or the red path.** Only the picture shows those. It's told each strand's ends, need, dice, chalk and tar.
 
 ## How to play
 
@@ -54,6 +54,13 @@ On turns 1 to 5 of a game that has no trapper and isn't over, "New net" has a bu
 - He eyes nothing for the rest of that turn. From the next he plays as usual, and he stays to the end.
 - It costs no bite, reroll or turn, and changes no die in your hand or still to come. It doesn't by itself make a game under way.
 - From then on it's one of his games, for the box, the record, "Share", "Retry this net", "Next net", a reload and Back.
+
+## What the page shows
+
+- **No false ties.** On either board, each knot and stake is at least half a knot's width clear of the others, of the lion's noose, and of the rope and the tag of every strand that isn't tied to it.
+- **Any window from 320 by 320 up.** Every control fits its width, and a full-size tag is at least 24 pixels high, though the page may scroll down. So that a sideways phone needn't scroll, tags may be smaller in a window that's at least 640 wide and at most 450 high.
+- **Two boards.** In a window that's upright or under 640 wide, the upright board goes above the dice. Otherwise the board is beside them, and is the wide one unless that would make its tags too small. Changing the window changes nothing in the game.
+- **A high-contrast theme** colors the words and buttons, and its highlight marks the chosen cut. The board keeps its own colors, on a plain ground and with darker slots. Whatever can be told apart without the theme can be told apart with it.
 
 ## The rules that it keeps
 
@@ -92,7 +99,7 @@ These hold for every net and every roll, with the trapper or without. The files 
 
 ### Where the proofs stop
 
-- They cover the game, and not the picture of it. Drawing the net, wording its tags and messages, and turning clicks into moves are only tested. On an upright screen, a few nets are drawn with a knot on a rope that it isn't tied to, so the lion can be free while he looks held (REVIEWS.md).
+- They cover the game, and not the picture of it. Drawing the net, wording its tags and messages, and turning clicks into moves are only tested.
 - Saving, reading a save and telling whether a game is under way are only tested. So it's tested, and not proved, that a reload or Back takes back no move, and that a link asks before it replaces your game.
 - Apart from the rule about crashes, they say that an answer is right if one comes, and not that it will. A fresh net is drafted again until it passes a check, which runs on every net, and that some draft passes is only tested.
 - The dice are as fair as Stet's `Random.below`, which is assumed to be fair.
@@ -110,14 +117,16 @@ A save has the dice to come in it. Its net isn't compared with the one that its 
 - That the button that calls him shows when it should, and that the game is then his for the box, the record, "Share", a reload and Back.
 - What counts as a game under way.
 - That the mouse and the trapper stand on the board, clear of every tag and of each other. In a run over 5,000 of the largest nets, 99 spots in 100 were within half a tag's height of their own tag, and the farthest was about two tags' heights away.
-- That the page needs no scrolling at 375 by 667, where the board is at least 416 pixels high. A wider font than the tests' may shrink the board a little. "New net" shows all its buttons there too, with a touch screen or without.
+- That the page needs no scrolling at 375 by 667, where the board is at least 416 pixels high. A touch screen's larger "Clear", or a wider font than the tests', may shrink the board a little. "New net" shows all its buttons there too, with a touch screen or without.
+- The size of tags and the place of each control, in 112 windows from 320 by 320 to 1024 by 801, with a touch screen and without. Four sideways phones show all the controls without scrolling. These use the browser's usual font sizes, and a large minimum font size can cut off a tag's words (REVIEWS.md).
+- High-contrast themes, by Chromium's emulation of a dark one and a light one at 1280 by 800. test/contrast.mjs measures the contrast of words and slots, and that each state that shows without the theme shows with it. No real theme has been tried.
 - Which strands are slack, which is tried on random tangles.
 - That a link replaces a saved game under way only if the player agrees.
 - That "Share" names the net that you're on, which is tried on each size.
 - That a link opens the net that it always has. link.tests has digests of 150 of the first release's nets.
 - That a fresh net has several stakes, and can be won with real rolls. A bot that always sees the quickest cut wins about nine in ten of the largest nets. Against the trapper, whose eye it ignores, it wins a little over half.
-- That tags don't overlap or lie on another rope, and ropes don't cross. The layout tries up to 200 arrangements, and would use the last if none were clear. Nothing checks that a knot is clear of the ropes that it isn't tied to.
-- The tests try a sample of nets. A single run outside them, as native code, tried all 2,999,997 on both boards: every one was woven with all its stakes, and passed the layout's checks within 79 tries. Repeat that if layout.stet changes, since a net that jams may be one in 20,000.
+- That there are no false ties, tags don't overlap, and ropes don't cross. No rope passes under the middle of another strand's tag, but one may clip its corner. The layout tries up to 200 arrangements, and would use the last if none were clear.
+- The tests try a sample of nets. slow/every_net.stet tries all 2,999,997 on both boards, as native code, and finds none of those faults. It takes over an hour. Build it with `stet build slow/every_net.stet -o tmp/every_net`, and run it again if layout.stet changes, since a net that jams may be one in 20,000.
 - Saving and its warning, and that no reload or Back returns a placed die to the hand.
 - The record, which is tried with a loss and each number of stars on each size, and with a win and a loss against the trapper.
 - Nothing checks what the sounds are like.
@@ -135,7 +144,7 @@ A save has the dice to come in it. Its net isn't compared with the one that its 
 - His line tells of a tar or a holding back for all of the next turn, unless a bite puts him off. When he's called, it tells of his first tar for the rest of that turn. If he tars nothing, it says only that he eyes nothing.
 - Calling him puts a held die back in the hand, and a reroll or an end of turn is ignored for half a second, as after a throw. A double click on his button could otherwise make a move.
 - A tarred strand is black, drips, and has its slots crossed out. It looks like that even if it's slack too. Tar makes no other strand slack.
-- On an upright screen up to 800 pixels high, the hunters move up beside the title, which leaves the net its room.
+- When the net is above the dice, in a window up to 800 pixels high, the hunters move up beside the title, which leaves the net its room.
 - The record counts finished games, including retries, and not those that were given up. Any win counts as freed. A result that can't be saved is saved with the next one, unless the page is reloaded first.
 
 ## The code
@@ -143,7 +152,7 @@ A save has the dice to come in it. Its net isn't compared with the one that its 
 | In site/src | What it has |
 |-|-|
 | rules/ | The rules, the trapper, the making of nets and the search for cuts, with no vars or views |
-| board/ | Where knots and tags lie, and where the mouse and the trapper stand |
+| board/ | Where knots and tags lie, and where the mouse and the trapper stand. faults.stet is the tests' check of that |
 | night.stet | Dealing a game, and what a tab saves |
 | play.stet | The game on the table, and the moves that the views call |
 | views/ | The markup, each file with its own styles |
@@ -152,5 +161,5 @@ It uses Stet's look, icons, dialog, toasts and shortcuts. It leaves these parts:
 
 - extra/sortable reorders lists, and a die here goes once to a spot on a picture.
 - extra/data_table has nothing to show, since the record is one line on each size's button.
-- extra/zoomable would take the drags and double clicks over a board where a stray tap can't be undone. The net is laid out afresh for an upright screen instead.
+- extra/zoomable would take the drags and double clicks over a board where a stray tap can't be undone. The net is laid out afresh for an upright or narrow window instead.
 - Tooltips would cover neighboring tags. Choosing a strand spells out its need under the dice, which works by touch too.

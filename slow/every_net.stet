@@ -1,4 +1,4 @@
-// Looks over every net that a link can name, on both boards. It takes about an hour on four cores,
+// Looks over every net that a link can name, on both boards. It takes over an hour on four cores,
 // and should be run whenever the layout changes, since a net that jams may be one in 20,000.
 import parallel
 import /site/src/board/faults { faults_in }
