@@ -240,11 +240,13 @@ async function whatShowsWithoutTheThemeShowsWithIt(open) {
   expect(unseen.size === 0, `no scene shows ${[...unseen]}`);
 }
 
-await withChromium(process.env.SITE, async open => {
-  for (const theme of themes) {
-    await tagsShowTheirSlotsAndGlow(open, theme);
-    await theEndingShowsTheChosenCut(open, theme);
-  }
-
-  await whatShowsWithoutTheThemeShowsWithIt(open);
-});
+// Most of the time goes on waiting for frames and throws, so these share it.
+await Promise.all([
+  withChromium(process.env.SITE, whatShowsWithoutTheThemeShowsWithIt),
+  withChromium(process.env.SITE, async open => {
+    for (const theme of themes) {
+      await tagsShowTheirSlotsAndGlow(open, theme);
+      await theEndingShowsTheChosenCut(open, theme);
+    }
+  }),
+]);
