@@ -32,6 +32,33 @@ fn place_first_die(tab: BrowserTab) -> Int {
   strand
 }
 
+fn board_in_window(width: Int, height: Int) -> Text {
+  tab = open_window("great-7", width, height, false)
+  (board, dice) = (tab.bounding_box(css(".board")), tab.bounding_box(css(".tray")))
+  shape = if tab.count(css(".tall-board")) == 1 { "upright" } else { "wide" }
+  expect (shape == "upright") == (board.height > board.width)
+  if board.y + board.height <= dice.y { return "{shape}, above" }
+  expect board.x + board.width <= dice.x
+  "{shape}, beside"
+}
+
+test "the window's size settles which board shows, and whether it's above the dice or beside them" {
+  set_time_limit(2m)
+  (width, height, board) = each(
+    (639, 400, "upright, above"),
+    (900, 900, "upright, above"),
+    (767, 451, "upright, beside"),
+    (863, 513, "upright, beside"),
+    (640, 400, "wide, beside"),
+    (767, 450, "wide, beside"),
+    (768, 451, "wide, beside"),
+    (863, 512, "wide, beside"),
+    (864, 513, "wide, beside"),
+    (901, 900, "wide, beside"),
+  )
+  expect board_in_window(width, height) == board
+}
+
 test "in a small window, tags are 24 pixels high and a die can be placed" {
   set_time_limit(2m)
   (width, height) = each((320, 320), (412, 400), (568, 320), (560, 540), (683, 650), (800, 600))

@@ -1,4 +1,4 @@
-import test_tabs { BoundingBox, BrowserTab, css, open_tab }
+import test_tabs { BoundingBox, BrowserTab, css, open_tab, wait }
 import ../board/point { Point }
 import ../helpers { bite, end_turn, open_sample, open_trapped, open_woven }
 import ../rules/net { End, ends_of }
@@ -146,4 +146,17 @@ test "the cheapest cut of net-36162 looks like a cut, with knot 2 clear of every
   }
 
   for stake in tab.bounding_boxes(css(".stake")) { expect not stake.overlaps(with_gap) }
+}
+
+test "a net's ropes lie where they always have, on either board" {
+  tab = open_tab("/?net=net-5368")
+  for (width, height, first, second) in [
+    (390, 844, "M 680.7 932.3 L 274.7 936.9", "M 627.7 552.5 L 480.4 826.5"),
+    (1280, 800, "M 297.8 851.0 L 69.7 375.9", "M 619.3 684.6 L 277.5 561.4"),
+  ] {
+    tab.resize(width, height)
+    wait(1s)
+    expect tab.attribute(css("#rope-1 .cord"), "d") == first
+    expect tab.attribute(css("#rope-21 .cord"), "d") == second
+  }
 }
