@@ -48,47 +48,39 @@ h1 { margin: 0; font-size: 2rem; color: var(--gold); }
 .panel { grid-area: panel; z-index: 1; display: grid; grid-template-columns: minmax(0, 1fr); gap: 0.9rem; align-content: start; }
 .stage { grid-area: stage; container-type: size; display: grid; place-items: center; }
 
-/* With no room beside the dice, the net goes between them and the hunters. play.stet turns it upright
-   there, and 25rem of height then makes a tag at least 24 pixels high. */
-@media (orientation: portrait), (width < 40rem) {
-  .table {
-    grid-template:
-      "masthead" auto
-      "horizon" auto
-      "stage" minmax(26rem, 1fr)
-      "panel" auto
-      / minmax(0, 1fr);
-    gap: 0.4rem;
-    padding: 0.3rem 0.5rem 0.5rem;
-  }
-
-  .masthead { display: flex; align-items: center; justify-content: space-between; }
-  h1 { font-size: clamp(1rem, 5.4vw, 2rem); white-space: nowrap; }
-  .panel { gap: 0.25rem; }
+/* src/page_layout.stet names the layouts, and says when each applies. The rules above are the roomy one's.
+   A stacked net is upright, and 25rem of height then makes a tag at least 24 pixels high. */
+.table.stacked {
+  grid-template:
+    "masthead" auto
+    "horizon" auto
+    "stage" minmax(26rem, 1fr)
+    "panel" auto
+    / minmax(0, 1fr);
+  gap: 0.4rem;
+  padding: 0.3rem 0.5rem 0.5rem;
 }
 
-/* On a short phone the hunters move up beside the title, since a smaller net couldn't be read. */
-@media ((orientation: portrait) or (width < 40rem)) and (max-height: 50rem) {
-  .table {
-    grid-template:
-      "masthead horizon" auto
-      "stage stage" minmax(25rem, 1fr)
-      "panel panel" auto
-      / auto minmax(0, 1fr);
-    gap: 0.15rem 0.4rem;
-    padding: 0.2rem 0.4rem 0.25rem;
-  }
+.stacked .masthead { display: flex; align-items: center; justify-content: space-between; }
+.stacked h1 { font-size: clamp(1rem, 5.4vw, 2rem); white-space: nowrap; }
+.stacked .panel { gap: 0.25rem; }
 
-  .masthead { flex-direction: column; }
-  h1 { font-size: 1rem; line-height: 1; }
+.table.squat {
+  grid-template:
+    "masthead horizon" auto
+    "stage stage" minmax(25rem, 1fr)
+    "panel panel" auto
+    / auto minmax(0, 1fr);
+  gap: 0.15rem 0.4rem;
+  padding: 0.2rem 0.4rem 0.25rem;
 }
 
-/* In a short or narrow window, the panel gives up some of its room to the net beside it. */
-@media (orientation: landscape) and (width >= 40rem) and ((max-height: 32rem) or (width < 54rem)) {
-  .table { grid-template-columns: minmax(0, 1fr) 20rem; gap: 0.4rem; min-height: max(100dvh, 22rem); padding: 0.4rem; }
-  h1 { font-size: 1.25rem; }
-  .panel { gap: 0.4rem; }
-}
+.squat .masthead { flex-direction: column; }
+.squat h1 { font-size: 1rem; line-height: 1; }
+
+.table.snug { grid-template-columns: minmax(0, 1fr) 20rem; gap: 0.4rem; min-height: max(100dvh, 22rem); padding: 0.4rem; }
+.snug h1 { font-size: 1.25rem; }
+.snug .panel { gap: 0.4rem; }
 
 /* A contrast theme colors the words and buttons. The board is a picture, so it keeps its own colors. */
 @media (forced-colors: active) {

@@ -1,6 +1,7 @@
 import widgets/dialog
 import widgets/toasts
 import ./keys
+import ./page_layout
 import ./play
 import ./views/board { Board }
 import ./views/ending { Ending }
@@ -11,7 +12,7 @@ import ./views/trapper_line { TrapperLine }
 import ./views/tray { Tray }
 
 view Page() {
-  <main class="dark table" on.keydown={keys.press(event)}>
+  <main class="dark table {page_layout.classes.page}" on.keydown={keys.press(event)}>
     <header class="masthead">
       <h1>"Gnaw the Lion Free"</h1>
       <Toolbar/>

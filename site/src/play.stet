@@ -3,10 +3,11 @@ import json
 import router
 import widgets/dialog
 import widgets/toasts
-import ./board/layout { Layout, Shape }
+import ./board/layout { Layout }
 import ./coach { Remark }
 import ./link { Link }
 import ./night { Night, any_number, deal }
+import ./page_layout
 import ./record
 import ./rules/outlook { Plan, slack_strands, weigh_plan }
 import ./rules/verdict { Verdict, judge }
@@ -18,7 +19,6 @@ const storage_key = "night"
 pub type Comparison = cheapest | yours
 
 pub var tonight = first_night()
-var shape = shape_for_window()
 
 // Whether the player has been told of a failed save since the last one that worked.
 var has_warned = false
@@ -41,7 +41,7 @@ pub live strands = @game.strands
 pub live level = @tonight.level
 pub live number = @tonight.number
 pub live has_trapper = @game.has_trapper()
-pub live layout = Layout(@strands, @level.sides, @shape, @number)
+pub live layout = Layout(@strands, @level.sides, page_layout.board_shape, @number)
 pub live tarred = @game.tarred()
 pub live eyed = @game.eyed()
 
@@ -131,23 +131,6 @@ task catch_up {
     // A question that's still open was about the game that this page had.
     offer_link.stop()
     put_on_table(later)
-  }
-}
-
-// The upright board is for wherever style.css puts the net above the dice, or leaves it too narrow
-// for a wide board's tags to be 24 pixels high. A phone that's held sideways keeps the wide one.
-fn shape_for_window() -> Shape {
-  is_above = Window.matches_media("(orientation: portrait), (width < 40rem)")
-  is_narrow = Window.matches_media(
-    "(width < 48rem) and (height > 450px), (width < 54rem) and (height > 32rem)"
-  )
-  if is_above or is_narrow { :tall } else { :wide }
-}
-
-task follow_window {
-  loop {
-    await Window.wait_for(["resize"])
-    @shape = shape_for_window()
   }
 }
 

@@ -1,6 +1,6 @@
 // How the page fits windows of every size.
 import test_tabs { BrowserTab, css, open_blank_tab, wait }
-import ./helpers { dice_on, die, end_turn, hand, saved_night, tag }
+import ./helpers { dice_on, die, end_turn, hand, open_sample, saved_night, tag }
 import ./rules/outlook { nearest_cut }
 
 with test_tabs
@@ -59,6 +59,31 @@ test "the window's size settles which board shows, and whether it's above the di
   expect board_in_window(width, height) == board
 }
 
+// The page's layout, and then the smaller forms that the toolbar and "New net" have in it.
+fn classes_after_resize(width: Int, height: Int) -> Text {
+  tab = open_sample([])
+  tab.click("New net")
+  tab.resize(width, height)
+  classes = [".table", ".toolbar", ".picker"].map(part => tab.attribute(css(part), "class") else "")
+  names = classes.join(" ").split(' ').list()
+  names.filter(name => name is not "" | "dark" | "table" | "toolbar" | "picker").join(" ")
+}
+
+test classes_after_resize {
+  864, 513 => "roomy"
+  901, 900 => "roomy"
+  863, 513 => "compact snug"
+  864, 512 => "compact snug"
+  641, 400 => "compact snug"
+  640, 400 => "compact snug icons-only"
+  639, 400 => "compact stacked squat icons-only"
+  800, 800 => "compact stacked squat"
+  800, 801 => "compact stacked"
+  481, 800 => "compact stacked squat icons-only"
+  480, 800 => "compact stacked squat icons-only tight"
+  480, 801 => "compact stacked icons-only"
+}
+
 test "in a small window, tags are 24 pixels high and a die can be placed" {
   set_time_limit(2m)
   (width, height) = each((320, 320), (412, 400), (568, 320), (560, 540), (683, 650), (800, 600))
@@ -108,7 +133,7 @@ test "on a phone held sideways, all the controls show without scrolling" {
   }
 }
 
-// These lie on both sides of each size at which the styles change, and at some between.
+// These lie on both sides of each size in page_layout.stet, and at some between.
 const window_widths = [320, 321, 412, 480, 481, 639, 640, 641, 700, 767, 768, 863, 864, 1024]
 const window_heights = [320, 450, 451, 512, 513, 640, 800, 801]
 

@@ -41,18 +41,16 @@ i { box-sizing: border-box; width: 12px; height: 12px; border: 1.5px solid; bord
 
 @keyframes arrive { from { opacity: 0; translate: 0 1rem; } }
 
-@media (orientation: portrait), (max-height: 32rem), (width < 54rem) {
-  .ending { display: flex; flex-wrap: wrap; align-items: center; justify-content: center; gap: 0.25rem 0.6rem; padding: 0.4rem; border-radius: 12px; }
-  .summary, .cuts, .again { width: 100%; }
-  h2 { font-size: 1.3rem; line-height: 1.1; }
-  .summary { font-size: 0.8rem; line-height: 1.2; }
-  .stars :global(svg) { width: 1.3rem; height: 1.3rem; }
-  .cuts { gap: 0.25rem; }
-  .cut { gap: 0.1rem; padding: 0.1rem 0.6rem 0.25rem; font-size: 0.85rem; line-height: 1.1; }
-  .tally { gap: 2px 4px; }
-  i { width: 8px; height: 8px; border-width: 1px; border-radius: 2px; }
-  .again button { min-height: 2.4rem; padding-block: 0; }
-}
+:global(.compact) .ending { display: flex; flex-wrap: wrap; align-items: center; justify-content: center; gap: 0.25rem 0.6rem; padding: 0.4rem; border-radius: 12px; }
+:global(.compact) .summary, :global(.compact) .cuts, :global(.compact) .again { width: 100%; }
+:global(.compact) h2 { font-size: 1.3rem; line-height: 1.1; }
+:global(.compact) .summary { font-size: 0.8rem; line-height: 1.2; }
+:global(.compact) .stars :global(svg) { width: 1.3rem; height: 1.3rem; }
+:global(.compact) .cuts { gap: 0.25rem; }
+:global(.compact) .cut { gap: 0.1rem; padding: 0.1rem 0.6rem 0.25rem; font-size: 0.85rem; line-height: 1.1; }
+:global(.compact) .tally { gap: 2px 4px; }
+:global(.compact) i { width: 8px; height: 8px; border-width: 1px; border-radius: 2px; }
+:global(.compact) .again button { min-height: 2.4rem; padding-block: 0; }
 
 @media (forced-colors: active) {
   .stars :not(.earned) > :global(svg) { fill: none; }

@@ -37,9 +37,7 @@
   70% { transform: rotate(12deg) scale(1.05); opacity: 1; }
 }
 
-@media (orientation: portrait), (max-height: 32rem), (width < 54rem) {
-  .hand { gap: 0.5rem; --side: min(3.1rem, 13vw); }
-}
+:global(.compact) .hand { gap: 0.5rem; --side: min(3.1rem, 13vw); }
 
 @media (forced-colors: active) {
   .rolled:disabled { --die: gray; opacity: 0.6; }

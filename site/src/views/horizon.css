@@ -27,15 +27,11 @@ span { font-size: 0.95rem; font-style: italic; }
 
 @keyframes flicker { to { opacity: 0.55; } }
 
-@media (orientation: portrait), (max-height: 32rem), (width < 54rem) {
-  .horizon { border-radius: 12px; background: var(--panel); }
-  svg { width: auto; height: 2.6rem; margin-left: auto; mask: linear-gradient(90deg, #0000, #000 18%); }
-  p { inset: 0 auto 0 0.7rem; flex-direction: column; justify-content: center; line-height: 1.15; }
-  strong { font-size: 1.1rem; }
-  span { font-size: 0.85rem; }
-}
+:global(.compact) .horizon { border-radius: 12px; background: var(--panel); }
+:global(.compact) svg { width: auto; height: 2.6rem; margin-left: auto; mask: linear-gradient(90deg, #0000, #000 18%); }
+:global(.compact) p { inset: 0 auto 0 0.7rem; flex-direction: column; justify-content: center; line-height: 1.15; }
+:global(.compact) strong { font-size: 1.1rem; }
+:global(.compact) span { font-size: 0.85rem; }
 
-@media ((orientation: portrait) or (width < 40rem)) and (max-height: 50rem) {
-  svg { height: 2.9rem; }
-  span { font-size: 0.8rem; white-space: nowrap; }
-}
+:global(.squat) svg { height: 2.9rem; }
+:global(.squat) span { font-size: 0.8rem; white-space: nowrap; }

@@ -19,10 +19,7 @@ p, small { color: var(--haze); }
 .keep { display: grid; gap: 0.5rem; margin-top: 0.2rem; padding-top: 0.6rem; border-top: 2px solid #ffffff38; }
 h3 { font: 700 1.15rem var(--font-heading); }
 
-/* A small phone has to show every button, and its touch screen makes the text and buttons larger. */
-@media (max-height: 50rem) and (max-width: 30rem) {
-  .picker { gap: 0.5rem; }
-  .level { gap: 0; padding: 0.4rem 0.7rem; }
-  p, span { font-size: 0.875rem; }
-  small { font-size: 0.8rem; }
-}
+.picker.tight { gap: 0.5rem; }
+.tight .level { gap: 0; padding: 0.4rem 0.7rem; }
+.tight p, .tight span { font-size: 0.875rem; }
+.tight small { font-size: 0.8rem; }

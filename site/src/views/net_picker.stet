@@ -1,6 +1,7 @@
 // The choice of a new net, or of calling the trapper into this one.
 import widgets/dialog { Dialog }
 import ../night { any_number, deal }
+import ../page_layout
 import ../play
 import ../record
 import ../rules/weave { Level }
@@ -26,7 +27,7 @@ pub view NetPicker(on.close) {
   }
 
   <Dialog aria-labelledby="choose" on.close={on.close()}>
-    <div class="picker">
+    <div class="picker {page_layout.classes.picker}">
       <h2 id="choose">"Choose a fresh net"</h2>
       if play.tonight.is_under_way() { <p>{words.giving_up}</p> }
       <label><input type="checkbox" checked={edit @has_trapper}/>"With the trapper"</label>

@@ -14,7 +14,5 @@ p { margin: 0; color: var(--haze); line-height: 1.35; }
 .sound { color: var(--chalk); }
 .leaky { color: #ff9585; }
 
-@media (orientation: portrait), (max-height: 32rem), (width < 54rem) {
-  .planner { min-height: 2.2rem; padding: 0 0.6rem; border-radius: 12px; font-size: 0.78rem; }
-  p { line-height: 1.2; }
-}
+:global(.compact) .planner { min-height: 2.2rem; padding: 0 0.6rem; border-radius: 12px; font-size: 0.78rem; }
+:global(.compact) p { line-height: 1.2; }

@@ -2,6 +2,7 @@ import browser
 import icons { Icon }
 import widgets/toasts
 import ../link
+import ../page_layout
 import ../play
 import ../sound
 import ./help { Help }
@@ -23,7 +24,7 @@ pub view Toolbar() {
   var shows_help = false
   var shows_picker = false
 
-  <div class="toolbar">
+  <div class="toolbar {page_layout.classes.toolbar}">
     <button class="ghost" on.click={@shows_help = true}>
       <Icon name={icons.book_open}/>
       <span>"Rules"</span>

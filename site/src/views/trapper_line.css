@@ -13,10 +13,8 @@
 .eyeing { border-color: #ff9d3c88; color: var(--torch); }
 p { margin: 0; color: #fff; line-height: 1.35; }
 
-@media (orientation: portrait), (max-height: 32rem), (width < 54rem) {
-  .trapper-line { min-height: 2.2rem; padding: 0 0.6rem; border-radius: 12px; font-size: 0.78rem; }
-  p { line-height: 1.2; }
-}
+:global(.compact) .trapper-line { min-height: 2.2rem; padding: 0 0.6rem; border-radius: 12px; font-size: 0.78rem; }
+:global(.compact) p { line-height: 1.2; }
 
 @media (forced-colors: active) {
   .eyeing { border-color: Highlight; }

@@ -20,18 +20,14 @@ p { margin: 0; text-align: center; }
 .throws { display: grid; grid-template-columns: 1fr 1fr; gap: 0.6rem; }
 .throws button { min-height: 2.75rem; white-space: nowrap; }
 
-@media (orientation: portrait), (max-height: 32rem), (width < 54rem) {
-  .tray { grid-template: "bites throws" "hand throws" "advice advice" / minmax(0, 1fr) auto; gap: 0.3rem 0.6rem; padding: 0.5rem 0.5rem 0.25rem; }
-  .bites { grid-area: bites; font-size: 0.7rem; }
-  .throws { grid-area: throws; grid-template-columns: 1fr; gap: 0.35rem; }
-  .throws button { min-height: 2.4rem; padding-block: 0; }
-  .advice { grid-area: advice; min-height: 2.5em; font-size: 0.85rem; line-height: 1.25; }
-}
+:global(.compact) .tray { grid-template: "bites throws" "hand throws" "advice advice" / minmax(0, 1fr) auto; gap: 0.3rem 0.6rem; padding: 0.5rem 0.5rem 0.25rem; }
+:global(.compact) .bites { grid-area: bites; font-size: 0.7rem; }
+:global(.compact) .throws { grid-area: throws; grid-template-columns: 1fr; gap: 0.35rem; }
+:global(.compact) .throws button { min-height: 2.4rem; padding-block: 0; }
+:global(.compact) .advice { grid-area: advice; min-height: 2.5em; font-size: 0.85rem; line-height: 1.25; }
 
-@media ((orientation: portrait) or (width < 40rem)) and (max-height: 50rem) {
-  .tray { gap: 0.15rem 0.6rem; padding: 0.3rem 0.4rem 0.1rem; border-radius: 12px; }
-  .bites { line-height: 1.2; }
-  .throws { gap: 0.25rem; }
-  .throws button { min-height: 2.15rem; }
-  .advice { font-size: 0.8rem; }
-}
+:global(.squat) .tray { gap: 0.15rem 0.6rem; padding: 0.3rem 0.4rem 0.1rem; border-radius: 12px; }
+:global(.squat) .bites { line-height: 1.2; }
+:global(.squat) .throws { gap: 0.25rem; }
+:global(.squat) .throws button { min-height: 2.15rem; }
+:global(.squat) .advice { font-size: 0.8rem; }
