@@ -1,8 +1,11 @@
 import widgets/dialog
 import widgets/toasts
+import ./back
 import ./keys
+import ./link_question
 import ./page_layout
 import ./play
+import ./saving
 import ./views/board { Board }
 import ./views/ending { Ending }
 import ./views/horizon { Horizon }
@@ -10,6 +13,17 @@ import ./views/planner { Planner }
 import ./views/toolbar { Toolbar }
 import ./views/trapper_line { TrapperLine }
 import ./views/tray { Tray }
+
+// These start in this order, so that `catch_up` doesn't take the first save for a later visit's.
+task follow_link { link_question.follow_link() }
+
+task save {
+  restart on play.tonight
+
+  saving.save(play.tonight)
+}
+
+task catch_up { await back.catch_up_on_each_return() }
 
 view Page() {
   <main class="dark table {page_layout.classes.page}" on.keydown={keys.press(event)}>

@@ -7,13 +7,13 @@ import ./board/layout { Shape }
 // `compact` is for the smaller hunters, dice, plan and ending that all but the first have.
 table PageLayout | classes: Literal {
   // The net is beside a full-size panel.
-  roomy              | "roomy"
+  roomy          | "roomy"
   // The net is beside a narrow panel.
-  snug               | "compact snug"
+  snug           | "compact snug"
   // The title, the hunters, the net and the dice go one above another.
-  stacked            | "compact stacked"
+  stacked        | "compact stacked"
   // The same, but with the hunters up beside the title.
-  squat              | "compact stacked squat"
+  squat          | "compact stacked squat"
 }
 
 // What a window may be, and why that matters. window.tests tries both sides of each of these sizes.

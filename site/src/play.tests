@@ -1,3 +1,4 @@
+import json
 import test_tabs { BrowserTab, css, wait }
 import ./helpers {
   Move, advice, bite, dice_on, die, go_back, hand, make_move, open_sample, open_woven, saved_night,
@@ -109,7 +110,7 @@ test "a reload doesn't change the dice to come" {
 test "going back to an earlier visit doesn't return a placed die to the hand" {
   (tab, later_visit) = (open_sample([5, 2, 6]), open_sample([5, 2, 6]))
   bite(later_visit, 0, 6)
-  go_back(tab, later_visit.stored(:tab, storage_key))
+  go_back(tab, later_visit.stored(:tab, "night"))
   expect hand(tab) == [0, 2, 6] and dice_on(tab, 6) == [5]
 }
 
@@ -146,7 +147,7 @@ test "however a tab is left and returned to, it shows every move made in it" (st
       :here(move) => if make_move(edit latest, move) { click_move(tab, move) } else { continue }
       :in_later_visit(move) => if make_move(edit latest, move) { go_back(tab, json.encode(latest)) }
       :reload => tab.reload()
-      :look_away => go_back(tab, tab.stored(:tab, storage_key))
+      :look_away => go_back(tab, tab.stored(:tab, "night"))
     }
 
     wait(600ms)
@@ -158,10 +159,10 @@ test "however a tab is left and returned to, it shows every move made in it" (st
 test "a saved game that breaks the rules gives way to a fresh one" {
   tab = open_sample([5, 2, 6])
   bite(tab, 0, 6)
-  saved = tab.stored(:tab, storage_key) else panic("nothing was saved")
+  saved = tab.stored(:tab, "night") else panic("nothing was saved")
   tab.store(
     :tab,
-    storage_key,
+    "night",
     each(
       saved.replace("[5]", "[1]"),
       saved.replace("[],", ""),
@@ -228,7 +229,7 @@ test "going back doesn't return a die that a later visit placed and couldn't sav
   (tab, later_visit) = (open_sample([5, 2, 6]), open_sample([5, 2, 6]))
   later_visit.set_storage_full(true)
   bite(later_visit, 0, 6)
-  go_back(tab, later_visit.stored(:tab, storage_key))
+  go_back(tab, later_visit.stored(:tab, "night"))
   expect shows_fresh_net(tab)
 }
 
@@ -285,7 +286,7 @@ test "whichever saves fail, a return shows the latest move or a fresh net" (
     :back => tab.back()
     :wake_earlier_visit => {
       returned = open_sample(rolls)
-      go_back(returned, tab.stored(:tab, storage_key))
+      go_back(returned, tab.stored(:tab, "night"))
     }
   }
 
