@@ -1,5 +1,8 @@
 import test_tabs { BrowserTab, css, open_blank_tab, open_tab, wait }
-import ./helpers { bite, end_turn, open_sample, open_trapped, saved_night, tag }
+import ./helpers {
+  bite, end_turn, expect_tags_on_their_ropes, open_sample, open_trapped, record_lines, rope_ends,
+  saved_night, tag, warns_of_giving_up,
+}
 import ./rules/bot
 import ./rules/cuts { cheapest_cut }
 
@@ -16,10 +19,9 @@ test "ropes are drawn between the knots and stakes that they join" {
   tab = open_sample([])
   expect tab.count(css(".knot")) == 3 and tab.count(css(".stake")) == 2
   for (at, far_end) in [(2, "knot"), (4, "knot"), (5, "stake"), (6, "stake")] {
-    line = tab.attribute(css("#rope-{at} .cord"), "d") else ""
-    ["M", x, y, "L", far_x, far_y] = line.split(' ').list() else panic("a rope isn't a line")
-    expect tab.count(css(".knot[transform='translate({x} {y})']")) == 1
-    expect tab.count(css(".{far_end}[transform='translate({far_x} {far_y})']")) == 1
+    (from, to) = rope_ends(tab, at)
+    expect tab.count(css(".knot[transform='translate({from.svg()})']")) == 1
+    expect tab.count(css(".{far_end}[transform='translate({to.svg()})']")) == 1
   }
 }
 
@@ -28,13 +30,8 @@ test "each tag hangs on its own rope" {
   (width, height) = each((1280, 800), (390, 740))
   tab.resize(width, height)
   wait(1s)
-  ropes = tab.bounding_boxes(css(".strand"))
-  expect ropes.size > 20
-  for at, box in tab.bounding_boxes(css(".tag")) {
-    (x, y) = (box.x + box.width / 2.0, box.y + box.height / 2.0)
-    expect -1.0 < x - ropes[at].x < ropes[at].width + 1.0
-    expect -1.0 < y - ropes[at].y < ropes[at].height + 1.0
-  }
+  expect tab.count(css(".strand")) > 20
+  expect_tags_on_their_ropes(tab)
 }
 
 test "a reload keeps the net, and a new visit gets a fresh one" {
@@ -160,9 +157,8 @@ test "on a small phone, New net shows its warning and all its buttons without sc
   tab.visit("/?net=great-7")
   end_turn(tab)
   tab.click("New net")
-  expect tab.is_visible("This gives up the game that you're playing.")
-  expect tab.texts(css(".level small"))
-    == List.filled(3, "Freed 1400 of 1700, 1200 with three stars")
+  expect warns_of_giving_up(tab)
+  expect record_lines(tab) == List.filled(3, "Freed 1400 of 1700, 1200 with three stars")
 
   // A dialog that scrolls shows less of its padding below what it holds than above.
   (frame, picker) = (tab.bounding_box(css("dialog")), tab.bounding_box(css(".picker")))

@@ -1,5 +1,6 @@
 import json
 import test_tabs { BrowserTab, css, open_blank_tab, wait }
+import ./board/point { Point }
 import ./night { Night }
 import ./rules/game { Game, roll_count }
 import ./rules/need { Face }
@@ -69,6 +70,18 @@ pub fn end_turn(tab: BrowserTab) {
 }
 
 pub fn advice(tab: BrowserTab) -> Text { tab.texts(css(".advice")).join("") }
+pub fn plan_text(tab: BrowserTab) -> Text { tab.texts(css(".planner p")).join("") }
+
+// "New net" and a link's question warn in the same words.
+pub fn warns_of_giving_up(tab: BrowserTab) -> Bool {
+  tab.is_visible("This gives up the game that you're playing.")
+}
+
+// The record has a line for each size of net under "New net", which this leaves open.
+pub fn record_lines(tab: BrowserTab) -> List<Text> {
+  if tab.count(css(".picker")) == 0 { tab.click("New net") }
+  tab.texts(css(".level small"))
+}
 
 // The dice are read by counting their pips, and a gap counts as 0.
 pub fn hand(tab: BrowserTab) -> List<Int> {
@@ -81,4 +94,27 @@ pub fn dice_on(tab: BrowserTab, strand: Int) -> List<Int> {
     slot => tab.count(css("#strand-{strand} .filled:nth-child({slot + 1}) circle")),
   )
   slots.filter(pips => pips > 0)
+}
+
+// The two ends of a strand's rope, in the picture's own units.
+pub fn rope_ends(tab: BrowserTab, strand: Int) -> (Point, Point) {
+  line = tab.attribute(css("#rope-{strand} .cord"), "d") else ""
+  ["M", x, y, "L", far_x, far_y] = line.split(' ').list() else panic("a rope isn't a line")
+  (read_point(x, y), read_point(far_x, far_y))
+}
+
+fn read_point(x: Str, y: Str) -> Point {
+  Point(
+    x.to_float() else panic("{x} isn't a number"),
+    y.to_float() else panic("{y} isn't a number"),
+  )
+}
+
+pub fn expect_tags_on_their_ropes(tab: BrowserTab) {
+  ropes = tab.bounding_boxes(css(".strand"))
+  for at, box in tab.bounding_boxes(css(".tag")) {
+    (x, y) = (box.x + box.width / 2.0, box.y + box.height / 2.0)
+    expect -1.0 < x - ropes[at].x < ropes[at].width + 1.0
+    expect -1.0 < y - ropes[at].y < ropes[at].height + 1.0
+  }
 }

@@ -4,7 +4,7 @@ import sha256
 import test_tabs { BrowserTab, css, open_tab, wait }
 import ./helpers {
   Move, SampleStrand, bite, dice_on, end_turn, go_back, hand, make_move, open_night, open_sample,
-  saved_night, tag,
+  record_lines, saved_night, tag, warns_of_giving_up,
 }
 import ./night { Night }
 import ./rules/need { Pattern }
@@ -113,28 +113,23 @@ test "a shared link names the game that was kept, or the link that was opened" w
   expect share_with_friend(tab) == "net={name}"
 }
 
-fn is_asking(tab: BrowserTab) -> Bool {
-  tab.is_visible("This gives up the game that you're playing.")
-}
-
 fn follow_link_after_a_bite() -> BrowserTab {
   tab = open_sample([5, 2, 6, 1, 3, 5])
   bite(tab, 0, 6)
   tab.visit("/?net=great-5")
-  expect is_asking(tab) and tab.is_focused("Keep my game") and dice_on(tab, 6) == [5]
+  expect warns_of_giving_up(tab) and tab.is_focused("Keep my game") and dice_on(tab, 6) == [5]
   tab
 }
 
 fn expect_start_of_great_5(tab: BrowserTab) {
-  expect not is_asking(tab) and tab.address() == "/"
+  expect not warns_of_giving_up(tab) and tab.address() == "/"
   expect tab.is_visible("Turn 1 of 10") and tab.is_visible("Reroll (3 left)")
   expect tab.count(css(".stake")) == 5 and tab.count(css(".filled, .chalked")) == 0
   expect saved_night(tab).game.strands == weave(:great, 5)
 }
 
 fn expect_empty_record(tab: BrowserTab) {
-  tab.click("New net")
-  expect tab.texts(css(".level small")) == List.filled(3, "No games finished yet")
+  expect record_lines(tab) == List.filled(3, "No games finished yet")
 }
 
 type Refusal = button | escape | reload
@@ -151,10 +146,10 @@ test "a link asks before it replaces a game, and a game that's kept is as it was
   tab = follow_link_after_a_bite()
   tab.press("n")
   keep_game(tab, each(Refusal.button, Refusal.escape, Refusal.reload))
-  expect not is_asking(tab) and tab.is_visible("Turn 1 of 10")
+  expect not warns_of_giving_up(tab) and tab.is_visible("Turn 1 of 10")
   expect dice_on(tab, 6) == [5] and hand(tab) == [0, 2, 6]
   tab.reload()
-  expect not is_asking(tab)
+  expect not warns_of_giving_up(tab)
   end_turn(tab)
   expect hand(tab) == [1, 3, 5]
   expect_empty_record(tab)
@@ -172,7 +167,7 @@ test "no key makes a move while a link is asking, wherever the focus is" with te
 
   for key in ["n", "r", "1", "2", "3"] {
     tab.press(key)
-    expect is_asking(tab) and tab.count(css(".fits")) == 0 and saved_night(tab) == before
+    expect warns_of_giving_up(tab) and tab.count(css(".fits")) == 0 and saved_night(tab) == before
   }
 }
 
@@ -189,7 +184,7 @@ test "a link still asks if storage has filled since the game was saved" with tes
   bite(tab, 0, 6)
   tab.set_storage_full(true)
   tab.visit("/?net=great-5")
-  expect is_asking(tab)
+  expect warns_of_giving_up(tab)
   tab.reload()
   expect dice_on(tab, 6) == [5]
 }
@@ -199,7 +194,7 @@ test "a link stops asking once another visit has played on" with test_tabs {
   var later = saved_night(tab)
   while later.end_turn() {}
   go_back(tab, json.encode(later))
-  expect not is_asking(tab) and tab.is_visible("The net held")
+  expect not warns_of_giving_up(tab) and tab.is_visible("The net held")
 }
 
 test "agreeing to a link replaces the tab's game" with test_tabs {
@@ -228,7 +223,7 @@ test "a link asks before it wipes one chalked strand, even on the net that it na
   tab = open_tab("/?net={each("snare-5", "great-5")}")
   tab.click(tag(0))
   tab.visit("/?net=great-5")
-  expect is_asking(tab)
+  expect warns_of_giving_up(tab)
   tab.click("Open the link")
   expect_start_of_great_5(tab)
 }
@@ -255,17 +250,17 @@ test "a link asks just when the picker warns, and takes no game unless that's ag
   has_game_to_lose = night != dealt and night.game.status() == :playing
   tab = open_night(night)
   tab.click("New net")
-  expect is_asking(tab) == has_game_to_lose
+  expect warns_of_giving_up(tab) == has_game_to_lose
 
   // The sample goes by the name snare-1, so one of these links names the net on the table.
   tab.visit("/?net={write(level, 1)}")
-  expect is_asking(tab) == has_game_to_lose
+  expect warns_of_giving_up(tab) == has_game_to_lose
   if has_game_to_lose {
     expect saved_night(tab) == night
     if refusal is some(way) { keep_game(tab, way) } else { tab.click("Open the link") }
   }
 
-  expect not is_asking(tab) and tab.address() == "/"
+  expect not warns_of_giving_up(tab) and tab.address() == "/"
   after = saved_night(tab)
   if has_game_to_lose and refusal is not none {
     expect after == night

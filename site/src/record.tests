@@ -1,5 +1,5 @@
 import test_tabs { BrowserTab, css, wait }
-import ./helpers { bite, end_turn, open_night, open_sample }
+import ./helpers { bite, end_turn, open_night, open_sample, record_lines }
 import ./night { Night }
 import ./rules/need { Face }
 import ./rules/samples { sample_game }
@@ -34,16 +34,11 @@ fn finish_game(level: Level, stars: Stars) -> BrowserTab {
   tab
 }
 
-fn read_record(tab: BrowserTab) -> List<Text> {
-  tab.click("New net")
-  tab.texts(css(".level small"))
-}
-
 test "a win with one star counts as freed" {
   tab = finish_game(:snare, 1)
   expect tab.texts(css(".summary"))
     == ["You freed him on turn 4, after 8 bites. Your cut took 4 dice more than the cheapest."]
-  expect read_record(tab)[0] == "Freed 1 of 1, 0 with three stars"
+  expect record_lines(tab)[0] == "Freed 1 of 1, 0 with three stars"
 }
 
 test "every result is counted for what it is, and only under its own size" {
@@ -60,7 +55,7 @@ test "every result is counted for what it is, and only under its own size" {
     for at, level in Level.all {
       tab = finish_game(level, stars)
       lines[at] = line
-      expect read_record(tab) == lines
+      expect record_lines(tab) == lines
       tab.close()
     }
   }
@@ -69,7 +64,7 @@ test "every result is counted for what it is, and only under its own size" {
 test "a record that an earlier release saved is added to" {
   earlier = open_sample([])
   earlier.store(:local, "record", `{"levels":{"great":{"finished":7,"freed":4,"perfect":2}}}`)
-  expect read_record(finish_game(:great, 1))[2] == "Freed 5 of 8, 2 with three stars"
+  expect record_lines(finish_game(:great, 1))[2] == "Freed 5 of 8, 2 with three stars"
 }
 
 test "a result that couldn't be saved is saved with the next one" {
@@ -81,5 +76,5 @@ test "a result that couldn't be saved is saved with the next one" {
   wait(1s)
   for _ in 0..10 { end_turn(tab) }
   tab.reload()
-  expect read_record(tab)[0] == "Freed 0 of 2, 0 with three stars"
+  expect record_lines(tab)[0] == "Freed 0 of 2, 0 with three stars"
 }

@@ -1,7 +1,8 @@
 // The trapper, as the player meets him on the page.
 import test_tabs { BrowserTab, css, open_tab, wait }
 import ./helpers {
-  advice, bite, dice_on, die, end_turn, go_back, hand, open_sample, open_trapped, saved_night, tag,
+  advice, bite, dice_on, die, end_turn, go_back, hand, open_sample, open_trapped, plan_text,
+  record_lines, saved_night, tag, warns_of_giving_up,
 }
 import ./rules/weave { weave }
 
@@ -10,8 +11,6 @@ with test_tabs
 const box = "With the trapper"
 
 fn has_trapper(tab: BrowserTab) -> Bool { saved_night(tab).game.has_trapper() }
-
-fn record_lines(tab: BrowserTab) -> List<Text> { tab.texts(css(".level small")) }
 
 test "the box starts as the current game is, and settles the next one" {
   tab = open_tab("/")
@@ -37,7 +36,7 @@ test "his first tar doesn't make a game under way" {
   tab = open_trapped([5, 2, 6])
   tab.click(tag(0))
   tab.click("New net")
-  expect tab.is_checked(box) and not tab.is_visible("This gives up the game that you're playing.")
+  expect tab.is_checked(box) and not warns_of_giving_up(tab)
   tab.visit("/?net=great-7")
   expect tab.count(css(".stake")) == 5 and not has_trapper(tab)
 }
@@ -101,7 +100,6 @@ fn tarred(tab: BrowserTab) -> List<Int> {
 
 fn eyed(tab: BrowserTab) -> List<Int> { marked(tab, "eyed", ". Eyed.") }
 fn news(tab: BrowserTab) -> Text { tab.texts(css(".trapper-line p")).join("") }
-fn plan_text(tab: BrowserTab) -> Text { tab.texts(css(".planner p")).join("") }
 
 test "a tarred strand takes no die and no chalk" {
   tab = open_trapped([5, 2, 6])
@@ -115,7 +113,7 @@ test "a tarred strand takes no die and no chalk" {
   tab.click(tag(0))
   expect advice(tab) == "That strand is tarred." and tab.count(css(".chalked")) == 0
   tab.click("New net")
-  expect tab.is_checked(box) and not tab.is_visible("This gives up the game that you're playing.")
+  expect tab.is_checked(box) and not warns_of_giving_up(tab)
 }
 
 test "saving each strand that he eyes can win three stars" {
@@ -294,7 +292,7 @@ test "calling him tars a strand at once, and costs nothing, whatever the box say
   }
 
   tab.click("New net")
-  expect tab.is_checked(box) and not tab.is_visible("This gives up the game that you're playing.")
+  expect tab.is_checked(box) and not warns_of_giving_up(tab)
   expect not tab.is_visible(call_button)
 }
 

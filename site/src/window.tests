@@ -1,6 +1,8 @@
 // How the page fits windows of every size.
 import test_tabs { BrowserTab, css, open_blank_tab, wait }
-import ./helpers { dice_on, die, end_turn, hand, open_sample, saved_night, tag }
+import ./helpers {
+  dice_on, die, end_turn, expect_tags_on_their_ropes, hand, open_sample, saved_night, tag,
+}
 import ./rules/outlook { nearest_cut }
 
 with test_tabs
@@ -104,12 +106,7 @@ test "a die, the chalk and the hand stay as they were while the window changes" 
     wait(1s)
     expect dice_on(tab, bitten) == placed and hand(tab) == left
     expect tab.count(css(".tag.chalked")) == 1 and tab.count(css("#strand-27.chalked")) == 1
-    ropes = tab.bounding_boxes(css(".strand"))
-    for at, box in tab.bounding_boxes(css(".tag")) {
-      (x, y) = (box.x + box.width / 2.0, box.y + box.height / 2.0)
-      expect -1.0 < x - ropes[at].x < ropes[at].width + 1.0
-      expect -1.0 < y - ropes[at].y < ropes[at].height + 1.0
-    }
+    expect_tags_on_their_ropes(tab)
   }
 }
 

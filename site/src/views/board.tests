@@ -1,6 +1,6 @@
-import test_tabs { BoundingBox, BrowserTab, css, open_tab, wait }
+import test_tabs { BoundingBox, BrowserTab, css, open_tab }
 import ../board/point { Point }
-import ../helpers { bite, end_turn, open_sample, open_trapped, open_woven }
+import ../helpers { bite, end_turn, open_sample, open_trapped, open_woven, plan_text, rope_ends }
 import ../rules/net { End, ends_of }
 import ../rules/weave { NetNumber, weave }
 
@@ -109,34 +109,26 @@ fn knot_box(tab: BrowserTab, number: NetNumber, knot: End) -> BoundingBox {
   tab.bounding_boxes(css(".knot"))[knots.find(knot) else panic("the net has no such knot")]
 }
 
-// The ends of a strand's rope, in the window's pixels.
-fn rope_ends(tab: BrowserTab, strand: Int) -> List<Point> {
+// Where a point of the upright board is, in the window's pixels.
+fn in_window(tab: BrowserTab, point: Point) -> Point {
   board = tab.bounding_box(css(".tall-board"))
-  line = tab.attribute(css("#rope-{strand} .cord"), "d") else ""
-  [x, y, far_x, far_y] = line.split(' ').list().filter_map(word => word.to_float()) else {
-    panic("a rope isn't a line")
-  }
-
-  [Point(x, y), Point(far_x, far_y)].map(
-    point => Point(board.x, board.y) + point * (board.width / 800.0)
-  )
+  Point(board.x, board.y) + point * (board.width / 800.0)
 }
 
 test "the cheapest cut of net-5368 looks like a cut, with knot 1 clear of strand 1" {
   tab = open_chalked_on_phone("net-5368", [2, 8, 14, 20, 21])
-  expect tab.texts(css(".planner p"))
-    == ["This cut would free him. It lacks 13 dice, and you have 20 bites left."]
-  (knot, rope) = (knot_box(tab, 5368, :knot(0)), rope_ends(tab, 1))
+  expect plan_text(tab) == "This cut would free him. It lacks 13 dice, and you have 20 bites left."
+  (knot, (from, to)) = (knot_box(tab, 5368, :knot(0)), rope_ends(tab, 1))
   middle = Point(knot.x + knot.width / 2.0, knot.y + knot.height / 2.0)
 
   // No rope is as thick as a knot, so this leaves over half a knot's width between their edges.
-  expect (middle.nearest_on(rope[0], rope[1]) - middle).length() >= 1.5 * knot.width
+  nearest = middle.nearest_on(in_window(tab, from), in_window(tab, to))
+  expect (nearest - middle).length() >= 1.5 * knot.width
 }
 
 test "the cheapest cut of net-36162 looks like a cut, with knot 2 clear of every stake" {
   tab = open_chalked_on_phone("net-36162", [0, 1, 12, 16, 17, 19])
-  expect tab.texts(css(".planner p"))
-    == ["This cut would free him. It lacks 14 dice, and you have 20 bites left."]
+  expect plan_text(tab) == "This cut would free him. It lacks 14 dice, and you have 20 bites left."
   knot = knot_box(tab, 36_162, :knot(1))
   with_gap = BoundingBox {
     x: knot.x - knot.width / 2.0,
@@ -150,13 +142,10 @@ test "the cheapest cut of net-36162 looks like a cut, with knot 2 clear of every
 
 test "a net's ropes lie where they always have, on either board" {
   tab = open_tab("/?net=net-5368")
-  for (width, height, first, second) in [
-    (390, 844, "M 680.7 932.3 L 274.7 936.9", "M 627.7 552.5 L 480.4 826.5"),
-    (1280, 800, "M 297.8 851.0 L 69.7 375.9", "M 619.3 684.6 L 277.5 561.4"),
-  ] {
-    tab.resize(width, height)
-    wait(1s)
-    expect tab.attribute(css("#rope-1 .cord"), "d") == first
-    expect tab.attribute(css("#rope-21 .cord"), "d") == second
-  }
+  tab.resize(390, 844)
+  expect rope_ends(tab, 1) == (Point(680.7, 932.3), Point(274.7, 936.9))
+  expect rope_ends(tab, 21) == (Point(627.7, 552.5), Point(480.4, 826.5))
+  tab.resize(1280, 800)
+  expect rope_ends(tab, 1) == (Point(297.8, 851.0), Point(69.7, 375.9))
+  expect rope_ends(tab, 21) == (Point(619.3, 684.6), Point(277.5, 561.4))
 }

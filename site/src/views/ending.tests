@@ -1,5 +1,5 @@
 import test_tabs { BrowserTab, css, wait }
-import ../helpers { bite, dice_on, end_turn, open_sample }
+import ../helpers { bite, dice_on, end_turn, open_sample, record_lines }
 
 with test_tabs
 
@@ -95,6 +95,5 @@ test "a cheapest cut of your own earns three stars, and is shown first" {
 
 test "a dearer win goes on the record, but not as three stars" {
   tab = win_at_the_stakes()
-  tab.click("New net")
-  expect tab.is_visible("Freed 1 of 1, 0 with three stars")
+  expect record_lines(tab)[0] == "Freed 1 of 1, 0 with three stars"
 }

@@ -1,5 +1,8 @@
 import test_tabs { css, wait }
-import ../helpers { Place, SampleStrand, bite, dice_on, die, end_turn, open_sample, tag }
+import ../helpers {
+  Place, SampleStrand, bite, dice_on, die, end_turn, open_sample, record_lines, tag,
+  warns_of_giving_up,
+}
 
 with test_tabs
 
@@ -34,15 +37,14 @@ test "the record counts a retry, but not a game that was given up" {
   end_turn(tab)
   tab.click("New net")
   tab.click(css("#level-snare"))
-  tab.click("New net")
-  expect tab.is_visible("Freed 0 of 2, 0 with three stars")
+  expect record_lines(tab)[0] == "Freed 0 of 2, 0 with three stars"
 }
 
 test "the picker warns of a game under way, and backing out keeps it" {
   tab = open_sample([5, 2, 6])
   bite(tab, 0, 6)
   tab.click("New net")
-  expect tab.is_visible("This gives up the game that you're playing.")
+  expect warns_of_giving_up(tab)
   tab.click("Back to the net")
   expect dice_on(tab, 6) == [5]
 }
@@ -51,7 +53,7 @@ test "the picker warns before it wipes a plan that has no bites on it yet" {
   tab = open_sample([])
   for strand in [2, 4, 6] { tab.click(tag(strand)) }
   tab.click("New net")
-  expect tab.is_visible("This gives up the game that you're playing.")
+  expect warns_of_giving_up(tab)
 }
 
 type Control = die(Place) | tag(SampleStrand) | reroll | end_turn
@@ -73,8 +75,7 @@ test "the picker warns exactly when the game differs from the one that was dealt
   }
 
   tab.click("New net")
-  expect tab.is_visible("This gives up the game that you're playing.")
-    == (tab.stored(:tab, "night") != dealt)
+  expect warns_of_giving_up(tab) == (tab.stored(:tab, "night") != dealt)
 }
 
 test "games that are played side by side in two tabs each count once" {
@@ -88,7 +89,6 @@ test "games that are played side by side in two tabs each count once" {
   bite(winner, 1, 6)
   winner.reload()
   winner.press("n")
-  winner.click("New net")
-  expect winner.texts(css(".level small"))
+  expect record_lines(winner)
     == ["Freed 1 of 2, 1 with three stars", "No games finished yet", "No games finished yet"]
 }

@@ -1,9 +1,7 @@
-import test_tabs { BrowserTab, css }
-import ../helpers { advice, bite, dice_on, end_turn, open_sample, tag }
+import test_tabs { css }
+import ../helpers { advice, bite, dice_on, end_turn, open_sample, plan_text, tag }
 
 with test_tabs
-
-fn plan_text(tab: BrowserTab) -> Text { tab.texts(css(".planner p")).join("") }
 
 test "chalk shows the path that a plan leaves, until it leaves none" {
   tab = open_sample([3, 3, 3])
