@@ -44,6 +44,22 @@ pub fn open_night(night: Night) -> BrowserTab {
   tab
 }
 
+// Opens a link in a window of this size.
+pub fn open_window(name: Str, width: Int, height: Int, has_touch: Bool = false) -> BrowserTab {
+  tab = open_blank_tab()
+  if has_touch { tab.add_touch_screen() }
+  pose(tab, width, height)
+  tab.store(:local, "sound", "false")
+  tab.visit("/?net={name}")
+  tab
+}
+
+// Sizes a tab and stills its motion, so that what's in it can be measured at once.
+pub fn pose(tab: BrowserTab, width: Int, height: Int) {
+  tab.set_reduced_motion(true)
+  tab.resize(width, height)
+}
+
 pub fn saved_night(tab: BrowserTab) -> Night {
   json.decode<Night>(tab.stored(:tab, "night") else "")
 }

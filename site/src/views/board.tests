@@ -1,6 +1,9 @@
 import test_tabs { BoundingBox, BrowserTab, css, open_tab }
 import ../board/point { Point }
-import ../helpers { bite, end_turn, open_sample, open_trapped, open_woven, plan_text, rope_ends }
+import ../helpers {
+  bite, end_turn, open_sample, open_trapped, open_window, open_woven, plan_text, pose, rope_ends,
+  tag,
+}
 import ../rules/net { End, ends_of }
 import ../rules/weave { NetNumber, weave }
 
@@ -25,7 +28,7 @@ fn expect_in_full_view(tab: BrowserTab, figure: Str, width: Int, height: Int) {
   box = tab.bounding_box(css(figure))
   expect box.x >= 0.0 and box.x + box.width <= F64(width)
   expect box.y >= 0.0 and box.y + box.height <= F64(height)
-  for tag in tab.bounding_boxes(css(".tag")) { expect not tag.overlaps(box) }
+  for other in tab.bounding_boxes(css(".tag")) { expect not other.overlaps(box) }
 }
 
 test "all of the mouse shows, by each tag of the largest net" {
@@ -35,8 +38,7 @@ test "all of the mouse shows, by each tag of the largest net" {
   for at in 0..net.size by 2 {
     both = [at, min(at + 1, net.size - 1)]
     tab = open_woven(:great, 1, both.map(strand => net[strand].need.next_faces([])[0]))
-    tab.set_reduced_motion(true)
-    tab.resize(width, height)
+    pose(tab, width, height)
     expect_in_full_view(tab, ".mouse", width, height)
     for place, strand in both {
       bite(tab, place, strand)
@@ -56,8 +58,7 @@ test "all of the mouse shows at either ending" {
   for place in 0..2 { bite(winner, place, 6) }
   for _ in 0..10 { end_turn(loser) }
   for tab in [winner, loser] {
-    tab.set_reduced_motion(true)
-    tab.resize(width, height)
+    pose(tab, width, height)
     expect tab.is_visible(css(".ending"))
     expect_in_full_view(tab, ".mouse", width, height)
   }
@@ -67,8 +68,7 @@ test "the trapper stands by the tag that he eyes, clear of the tags and the mous
   set_time_limit(2m)
   (width, height) = each((1280, 800), (844, 390), (375, 667))
   tab = open_tab("/?net={each("great-1", "great-7", "snare-2")}-trapper")
-  tab.set_reduced_motion(true)
-  tab.resize(width, height)
+  pose(tab, width, height)
   expect tab.count(css(".eyed")) == 1
   while tab.count(css(".eyed")) == 1 {
     expect_in_full_view(tab, ".trapper", width, height)
@@ -95,14 +95,6 @@ test "he leaves the net when a bite puts him off, and comes back for the next tu
   expect tab.count(css(".trapper .pot")) == 1
 }
 
-fn open_chalked_on_phone(name: Str, strands: [Int]) -> BrowserTab {
-  tab = open_tab("/?net={name}")
-  tab.set_reduced_motion(true)
-  tab.resize(390, 844)
-  for at in strands { tab.click(css("#strand-{at}")) }
-  tab
-}
-
 // Knots are drawn in the order that the strands first reach them.
 fn knot_box(tab: BrowserTab, number: NetNumber, knot: End) -> BoundingBox {
   knots = ends_of(weave(:net, number)).filter(end => end is :knot(_))
@@ -116,7 +108,8 @@ fn in_window(tab: BrowserTab, point: Point) -> Point {
 }
 
 test "the cheapest cut of net-5368 looks like a cut, with knot 1 clear of strand 1" {
-  tab = open_chalked_on_phone("net-5368", [2, 8, 14, 20, 21])
+  tab = open_window("net-5368", 390, 844)
+  for at in [2, 8, 14, 20, 21] { tab.click(tag(at)) }
   expect plan_text(tab) == "This cut would free him. It lacks 13 dice, and you have 20 bites left."
   (knot, (from, to)) = (knot_box(tab, 5368, :knot(0)), rope_ends(tab, 1))
   middle = Point(knot.x + knot.width / 2.0, knot.y + knot.height / 2.0)
@@ -127,7 +120,8 @@ test "the cheapest cut of net-5368 looks like a cut, with knot 1 clear of strand
 }
 
 test "the cheapest cut of net-36162 looks like a cut, with knot 2 clear of every stake" {
-  tab = open_chalked_on_phone("net-36162", [0, 1, 12, 16, 17, 19])
+  tab = open_window("net-36162", 390, 844)
+  for at in [0, 1, 12, 16, 17, 19] { tab.click(tag(at)) }
   expect plan_text(tab) == "This cut would free him. It lacks 14 dice, and you have 20 bites left."
   knot = knot_box(tab, 36_162, :knot(1))
   with_gap = BoundingBox {
