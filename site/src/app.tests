@@ -1,7 +1,7 @@
 import test_tabs { BrowserTab, css, open_tab, wait }
 import ./helpers {
-  bite, end_turn, expect_tags_on_their_ropes, open_sample, open_trapped, rope_ends, saved_night,
-  tag,
+  click_move, end_turn, expect_tags_on_their_ropes, open_sample, open_trapped, rope_ends,
+  saved_night, tag,
 }
 import ./rules/bot
 
@@ -56,12 +56,7 @@ fn autoplay(tab: BrowserTab, moves: Int) {
   for _ in 0..moves {
     game = saved_night(tab).game
     if game.status() != :playing { return }
-    match bot.choose(game) {
-      :bite(place, strand) => bite(tab, place, strand)
-      :reroll => tab.click(css("#reroll"))
-      :end_turn => tab.click(css("#end-turn"))
-    }
-
+    click_move(tab, bot.choose(game))
     wait(600ms)
   }
 }

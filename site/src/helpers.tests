@@ -3,6 +3,7 @@ import test_tabs { BrowserTab, css, open_blank_tab, wait }
 import ./board/point { Point }
 import ./night { Night }
 import ./rules/game { Game, roll_count }
+import ./rules/moves { Move }
 import ./rules/need { Face }
 import ./rules/samples { sample_game }
 import ./rules/weave { Level, NetNumber, weave }
@@ -10,8 +11,6 @@ import ./rules/weave { Level, NetNumber, weave }
 // For tests that draw a place in the hand, or a strand of the sample net.
 pub type Place = Int where 0 <= it < 3
 pub type SampleStrand = Int where 0 <= it < 7
-
-pub type Move = bite(Place, SampleStrand) | reroll | end_turn
 
 pub fn make_move(edit night: Night, move: Move) -> Bool {
   match move {
@@ -83,6 +82,14 @@ pub fn bite(tab: BrowserTab, place: Int, strand: Int) {
 pub fn end_turn(tab: BrowserTab) {
   tab.click(css("#end-turn"))
   wait(1s)
+}
+
+pub fn click_move(tab: BrowserTab, move: Move) {
+  match move {
+    :bite(place, strand) => bite(tab, place, strand)
+    :reroll => tab.click(css("#reroll"))
+    :end_turn => tab.click(css("#end-turn"))
+  }
 }
 
 pub fn advice(tab: BrowserTab) -> Text { tab.texts(css(".advice")).join("") }

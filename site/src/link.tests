@@ -3,10 +3,11 @@ import json
 import sha256
 import test_tabs { BrowserTab, css, open_tab, wait }
 import ./helpers {
-  Move, SampleStrand, bite, dice_on, end_turn, go_back, hand, make_move, open_night, open_sample,
+  SampleStrand, bite, dice_on, end_turn, go_back, hand, make_move, open_night, open_sample,
   record_lines, saved_night, tag, warns_of_giving_up,
 }
 import ./night { Night }
+import ./rules/moves { Move }
 import ./rules/need { Pattern }
 import ./rules/net { End }
 import ./rules/samples { sample_game }
@@ -241,7 +242,7 @@ test "a link asks just when the picker warns, and takes no game unless that's ag
   var night = copy dealt
   for change in changes {
     match change {
-      :move(move) => _ = make_move(edit night, move)
+      :move(move) => _ = make_move(edit night, move.on_sample_net())
       :chalk(strand) => night.toggle_chalk(strand)
       :play_out => while night.end_turn() {}
     }

@@ -1,9 +1,10 @@
 import json
 import test_tabs { BrowserTab, css, wait }
 import ./helpers {
-  Move, advice, bite, dice_on, die, go_back, hand, make_move, open_sample, open_woven, saved_night,
-  tag,
+  advice, bite, click_move, dice_on, die, go_back, hand, make_move, open_sample, open_woven,
+  saved_night, tag,
 }
+import ./rules/moves { Move }
 import ./rules/need { Face }
 import ./rules/samples { sample_game }
 import ./rules/weave { Level, weave }
@@ -117,14 +118,6 @@ test "going back to an earlier visit doesn't return a placed die to the hand" {
 type Step = here(Move) | in_later_visit(Move) | reload | look_away
 type Steps = List<Step> where it.size <= 6
 
-fn click_move(tab: BrowserTab, move: Move) {
-  match move {
-    :bite(place, strand) => bite(tab, place, strand)
-    :reroll => tab.click(css("#reroll"))
-    :end_turn => tab.click(css("#end-turn"))
-  }
-}
-
 fn expect_game(tab: BrowserTab, latest: Night) {
   expect tab.count(css(".filled")) == latest.game.dice_placed()
   for at, dice in latest.game.bites {
@@ -144,8 +137,13 @@ test "however a tab is left and returned to, it shows every move made in it" (st
   var latest = Night(:snare, 1, sample_game(rolls))
   for step in steps {
     match step {
-      :here(move) => if make_move(edit latest, move) { click_move(tab, move) } else { continue }
-      :in_later_visit(move) => if make_move(edit latest, move) { go_back(tab, json.encode(latest)) }
+      :here(move) => {
+        if not make_move(edit latest, move.on_sample_net()) { continue }
+        click_move(tab, move.on_sample_net())
+      }
+      :in_later_visit(move) => if make_move(edit latest, move.on_sample_net()) {
+        go_back(tab, json.encode(latest))
+      }
       :reload => tab.reload()
       :look_away => go_back(tab, tab.stored(:tab, "night"))
     }
@@ -271,8 +269,9 @@ test "whichever saves fail, a return shows the latest move or a fresh net" (
   var latest = Night(:snare, 1, sample_game(rolls)), is_saved = true
   for attempt in attempts {
     tab.set_storage_full(not attempt.has_room)
-    if not make_move(edit latest, attempt.move) { continue }
-    click_move(tab, attempt.move)
+    move = attempt.move.on_sample_net()
+    if not make_move(edit latest, move) { continue }
+    click_move(tab, move)
     wait(600ms)
     is_news = is_saved and not attempt.has_room
     expect warnings(tab) == if is_news { 1 } else { 0 }

@@ -3,10 +3,9 @@
 import random
 import ./cuts { cheapest_at_prices }
 import ./game { Game, roll_count, turn_count }
+import ./moves { Move }
 import ./need { Face, Need }
 import ./weave { Level, NetNumber, weave }
-
-pub type Choice = bite(place: Int, strand: Int) | reroll | end_turn
 
 // About how many dice have to be thrown to finish a strand.
 fn effort(need: Need, dice: List<Face>) -> F64 {
@@ -15,12 +14,12 @@ fn effort(need: Need, dice: List<Face>) -> F64 {
   (6.0 + next.sum(face => effort(need, dice + [face]))) / F64(next.size)
 }
 
-pub fn choose(game: Game) -> Choice {
+pub fn choose(game: Game) -> Move {
   if game.bites_left == 0 { return :end_turn }
   efforts = List.filled_by(game.strands.size, at => effort(game.strands[at].need, game.bites[at]))
   prices = efforts.map(dice => u16((dice * 10.0).to_int_clamped(0, 999)))
   plan = cheapest_at_prices(game.strands, prices, game.tarred()) else panic("there's no cut")
-  var options = List<(Bool, F64, Choice)>()
+  var options = List<(Bool, F64, Move)>()
   for place, die in game.hand {
     face = die else continue
     for at, strand in game.strands {
@@ -47,11 +46,8 @@ pub fn played_out(
   rolls = List.filled_by(roll_count, _ => Face(rng.between(1, 6)))
   var game = Game(weave(level, number), rolls, has_trapper)
   while game.status() == :playing and game.turns_done < turns {
-    _ = match choose(game) {
-      :bite(place, strand) => game.bite(place, strand)
-      :reroll => game.reroll()
-      :end_turn => game.end_turn()
-    }
+    move = choose(game)
+    _ = move.make_in(edit game)
   }
 
   game

@@ -1,3 +1,4 @@
+import ./moves { Move }
 import ./samples { sample_game }
 
 test "a strand keeps its bites from turn to turn, and breaks with the last one" {
@@ -61,18 +62,11 @@ test "the bite that completes a cut ends the game at once" {
   expect not game.bite(1, 3) and not game.reroll() and not game.end_turn()
 }
 
-type Small = Int where -1 <= it <= 7
-type Move = bite(Small, Small) | reroll | end_turn
-
-test "no run of moves places more dice than the turns gave" (moves: List<Move>, dice: List<Face>) {
+test "no run of moves places more dice than the turns gave" (run: List<Move>, dice: List<Face>) {
   var game = sample_game(dice)
-  for move in moves {
-    _ = match move {
-      :bite(place, strand) => game.bite(place, strand)
-      :reroll => game.reroll()
-      :end_turn => game.end_turn()
-    }
-
+  for move in run {
+    // From -1 to 7, so that some bites name no die or no strand.
+    _ = move.wrapped(9, 9, first: -1).make_in(edit game)
     expect game.dice_placed() + game.bites_left <= 2 * (game.turns_done + 1)
   }
 }
