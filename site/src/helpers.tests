@@ -119,6 +119,23 @@ pub fn dice_on(tab: BrowserTab, strand: Int) -> List<Int> {
   slots.filter(pips => pips > 0)
 }
 
+// Expects the page to show this night's dice, turn and rerolls.
+pub fn expect_game(tab: BrowserTab, latest: Night) {
+  expect tab.count(css(".filled")) == latest.game.dice_placed()
+  for at, dice in latest.game.bites {
+    expect dice.is_empty() or dice_on(tab, at) == dice.map(face => Int(face))
+  }
+
+  expect tab.is_visible("Turn {latest.game.turns_done + 1} of 10")
+  if latest.game.status() != :playing { return }
+  expect tab.is_visible("Reroll ({latest.game.rerolls_left} left)")
+}
+
+// No woven net is as small as the sample.
+pub fn shows_fresh_net(tab: BrowserTab) -> Bool {
+  tab.count(css(".tag")) > 7 and tab.count(css(".filled")) == 0 and tab.is_visible("Turn 1 of 10")
+}
+
 // The two ends of a strand's rope, in the picture's own units.
 pub fn rope_ends(tab: BrowserTab, strand: Int) -> (Point, Point) {
   line = tab.attribute(css("#rope-{strand} .cord"), "d") else ""
