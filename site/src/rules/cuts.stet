@@ -1,5 +1,7 @@
 // The search for the cheapest way to free the lion.
-import ./freedom { find_hold, frees_lion, is_free, is_tether, more_cuts_free_him_too, no_way_out }
+import ./freedom {
+  find_hold, frees_lion, is_free, is_tether, more_cuts_free_him_too, no_path_leaves,
+}
 import ./net { End, Region, Strand, region_count }
 
 pub spec fn printed_dice(strands: [Strand], cut: [Int]) -> Int {
@@ -136,7 +138,7 @@ pub fn border(strands: [Strand], region: Region) -> List<Int> {
   }
 
   prove every path: [End] { not is_tether(strands, found, path) } by {
-    no_way_out(strands, found, region, path)
+    no_path_leaves(strands, found, region, path)
   }
 
   found

@@ -35,7 +35,7 @@ pub fn is_free(strands: [Strand], cut: [Int]) -> Bool {
   hold = find_hold(strands, cut)
   if hold is :loose(region) {
     prove every path: [End] { not is_tether(strands, cut, path) } by {
-      no_way_out(strands, cut, region, path)
+      no_path_leaves(strands, cut, region, path)
     }
   }
 
@@ -65,7 +65,7 @@ pub fn find_hold(strands: [Strand], cut: [Int]) -> Hold {
       }
     }
 
-    (inside, outside) = way_out(strands, cut, reached) else return :loose(reached)
+    (inside, outside) = strand_leaving(strands, cut, reached) else return :loose(reached)
     var path = paths.get(inside) else panic("a knot was reached without a path")
     path.push(outside)
     :knot(knot) = outside else return :tethered(path)
@@ -75,7 +75,7 @@ pub fn find_hold(strands: [Strand], cut: [Int]) -> Hold {
 }
 
 // The ends of an unbroken strand that leaves the region, with the inner one first.
-fn way_out(strands: [Strand], cut: [Int], region: Region) -> (End, End)? {
+fn strand_leaving(strands: [Strand], cut: [Int], region: Region) -> (End, End)? {
   claim if result is some((inside, outside)) {
     is_inside(inside, region)
       and not is_inside(outside, region)
@@ -97,7 +97,7 @@ fn way_out(strands: [Strand], cut: [Int], region: Region) -> (End, End)? {
 }
 
 // A path can't leave a region that's cut off, so it never gets to a stake.
-pub proof fn no_way_out(strands: [Strand], cut: [Int], region: Region, path: [End]) {
+pub proof fn no_path_leaves(strands: [Strand], cut: [Int], region: Region, path: [End]) {
   require is_cut_off(strands, cut, region)
   claim not is_tether(strands, cut, path)
 

@@ -5,8 +5,8 @@ import ./freedom { frees_lion, is_free }
 import ./need { Face }
 import ./net { Strand }
 import ./trapper {
-  Trapper, arrive, has_way_out, is_first_tar, is_first_tar_in, is_right_target, make_first_tar,
-  same_net_same_target, same_net_same_ways,
+  Trapper, arrive_in_fresh_game, has_way_out, is_first_tar_in_fresh_game, is_first_tar_in_any_game,
+  is_right_target, make_first_tar_in_any_game, same_net_same_target, same_net_same_ways,
 }
 
 pub const turn_count = 10
@@ -110,7 +110,8 @@ pub fn Game.new(take strands: List<Strand>, take rolls: Rolls, has_trapper: Bool
   claim every dice in result.bites { dice.is_empty() }
   claim result.has_trapper() == has_trapper
   claim if result.trapper is some(him) {
-    is_first_tar(strands, him.tarred) and is_right_target(result, him.tarred, 20, him.target)
+    is_first_tar_in_fresh_game(strands, him.tarred)
+      and is_right_target(result, him.tarred, 20, him.target)
   }
 
   // His first tar takes away no way out, however few the bites.
@@ -132,7 +133,7 @@ pub fn Game.new(take strands: List<Strand>, take rolls: Rolls, has_trapper: Bool
 
   if has_trapper {
     spec before = game
-    game.trapper = arrive(game)
+    game.trapper = arrive_in_fresh_game(game)
     proof if game.trapper is some(him) {
       same_net_same_target(before, game, him.tarred, 20, him.target)
     }
@@ -292,13 +293,13 @@ pub fn Game.end_turn(edit self) -> Bool {
 
   // The trapper tars the strand that he eyes exactly when that leaves a way out, and then on turns
   // up to the ninth he looks for another.
-  spec bites_to_come = 2 * (9 - (old @turns_done))
+  spec bites_after_this_turn = 2 * (9 - (old @turns_done))
   claim if old @eyed() is some(at) {
-    @tarred().has(at) == has_way_out(self, old @tarred() + [at], bites_to_come)
+    @tarred().has(at) == has_way_out(self, old @tarred() + [at], bites_after_this_turn)
   }
 
   claim if result and @turns_done < 9 and @trapper is some(him) {
-    is_right_target(old self, him.tarred, bites_to_come, him.target)
+    is_right_target(old self, him.tarred, bites_after_this_turn, him.target)
   }
 
   if @status() != :playing { return false }
@@ -323,7 +324,7 @@ pub fn Game.call_trapper(edit self) -> Bool {
   claim result == old @can_call_trapper()
   claim if not result { identical(self, old self) }
   claim if result {
-    @trapper is some(him) and is_first_tar_in(old self, him.tarred) and him.target is none
+    @trapper is some(him) and is_first_tar_in_any_game(old self, him.tarred) and him.target is none
   }
 
   // It costs no bite, reroll or turn, and changes no die.
@@ -335,7 +336,7 @@ pub fn Game.call_trapper(edit self) -> Bool {
   }
 
   if not @can_call_trapper() { return false }
-  @trapper = make_first_tar(self)
+  @trapper = make_first_tar_in_any_game(self)
   true
 }
 

@@ -1,6 +1,6 @@
 // How things stand in a game that's under way.
 import ./cuts { Cut, cheapest_at_prices, price_of, printed_dice, spares }
-import ./freedom { find_hold, frees_lion, is_tether, no_way_out }
+import ./freedom { find_hold, frees_lion, is_tether, no_path_leaves }
 import ./game { Game, bites_per_turn, empty_slots, turn_count }
 import ./net { End, Region, Strand, is_inside, with_knot }
 
@@ -56,7 +56,7 @@ pub fn nearest_cut(game: Game) -> Cut {
   Cut { dice: game.dice_missing_from(cut.strands), strands: cut.strands }
 }
 
-pub fn bites_to_come(game: Game) -> Int {
+pub fn bites_left_in_game(game: Game) -> Int {
   if game.status() != :playing { return 0 }
   game.bites_left + (turn_count - 1 - game.turns_done) * bites_per_turn
 }
@@ -89,7 +89,7 @@ pub fn weigh_plan(game: Game, chalked: [Int]) -> Plan {
     :tethered(path) => strands_along(game.strands, cut, path)
     :loose(region) => {
       prove every path: [End] { not is_tether(game.strands, cut, path) } by {
-        no_way_out(game.strands, cut, region, path)
+        no_path_leaves(game.strands, cut, region, path)
       }
 
       []

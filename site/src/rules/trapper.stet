@@ -60,21 +60,21 @@ spec fn is_spare(strands: [Strand], at: Int) -> Bool {
   }
 }
 
-pub spec fn is_first_tar(strands: [Strand], tarred: [Int]) -> Bool {
+pub spec fn is_first_tar_in_fresh_game(strands: [Strand], tarred: [Int]) -> Bool {
   every at in 0..strands.size {
     tarred.has(at)
       == (is_spare(strands, at) and every earlier in 0..at { not is_spare(strands, earlier) })
   }
 }
 
-// Once there are bites, a spare strand may have a die, or be on every nearest cut.
+// In a game that has bites, a spare strand may have a die, or be on every nearest cut.
 spec fn is_still_spare(game: Game, at: Int) -> Bool {
   is_spare(game.strands, at)
     and game.bites[at].is_empty()
     and shortfall_with(game, [], at) == shortfall(game, [])
 }
 
-pub spec fn is_first_tar_in(game: Game, tarred: [Int]) -> Bool {
+pub spec fn is_first_tar_in_any_game(game: Game, tarred: [Int]) -> Bool {
   every at in 0..game.strands.size {
     tarred.has(at)
       == (is_still_spare(game, at) and every earlier in 0..at { not is_still_spare(game, earlier) })
@@ -107,9 +107,9 @@ pub spec fn is_right_target(game: Game, tarred: [Int], bites: Int, target: Int?)
 }
 
 // He tars beside the lion, where that costs the player nothing, and doesn't eye a strand yet.
-pub fn make_first_tar(game: Game) -> Trapper {
+pub fn make_first_tar_in_any_game(game: Game) -> Trapper {
   claim never panics
-  claim is_first_tar_in(game, result.tarred)
+  claim is_first_tar_in_any_game(game, result.tarred)
   claim result == Trapper {}
     or any at in 0..game.strands.size { result == Trapper { tarred: [at], deed: :tarred(at) } }
 
@@ -131,10 +131,10 @@ pub fn make_first_tar(game: Game) -> Trapper {
 }
 
 // He comes to a game that has no dice on it, where the shortfall is the cheapest cut's count.
-pub fn arrive(game: Game) -> Trapper {
+pub fn arrive_in_fresh_game(game: Game) -> Trapper {
   proved require every dice in game.bites { dice.is_empty() }
   claim never panics
-  claim is_first_tar(game.strands, result.tarred)
+  claim is_first_tar_in_fresh_game(game.strands, result.tarred)
   claim every at in result.tarred { 0 <= at < game.strands.size }
   claim has_way_out(game, result.tarred, cheapest_cut(game.strands).dice)
   claim is_right_target(game, result.tarred, 20, result.target)
@@ -144,7 +144,7 @@ pub fn arrive(game: Game) -> Trapper {
   prove shortfall(game, []) == cheapest_cut(game.strands).dice
   prove every at in 0..game.strands.size { is_still_spare(game, at) == is_spare(game.strands, at) }
 
-  var trapper = make_first_tar(game)
+  var trapper = make_first_tar_in_any_game(game)
   trapper.target = choose_target(game, trapper.tarred, turn_count * bites_per_turn)
   trapper
 }
@@ -153,10 +153,10 @@ pub fn arrive(game: Game) -> Trapper {
 pub fn Trapper.after_turn(self, game: Game) -> Trapper {
   require every at in @tarred { 0 <= at < game.strands.size }
   require if @target is some(at) { 0 <= at < game.strands.size }
-  spec bites_to_come = 2 * (9 - game.turns_done)
+  spec bites_after_this_turn = 2 * (9 - game.turns_done)
   claim never panics
   claim if @target is some(at) and game.bites[at].is_empty() {
-    if has_way_out(game, @tarred + [at], bites_to_come) {
+    if has_way_out(game, @tarred + [at], bites_after_this_turn) {
       result.tarred == @tarred + [at] and result.deed == :tarred(at)
     } else {
       result.tarred == @tarred and result.deed == :held_back(at)
@@ -166,7 +166,7 @@ pub fn Trapper.after_turn(self, game: Game) -> Trapper {
   }
 
   claim if game.turns_done < 8 {
-    is_right_target(game, result.tarred, bites_to_come, result.target)
+    is_right_target(game, result.tarred, bites_after_this_turn, result.target)
   } else {
     result.target is none
   }

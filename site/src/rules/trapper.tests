@@ -131,7 +131,7 @@ test "called, he leaves a strand that every cheapest cut uses, though bites have
 test "called, he doesn't take the last way out, as his usual first tar would" {
   expect trapped(weave(:great, 118)).tarred() == [0]
 
-  // Turn 5 begins with 12 bites to come.
+  // Turn 5 begins with 12 bites left in the game.
   var game = bot.played_out(:great, 118, turns: 4)
   expect game.bites[0].is_empty() and shortfall(game, []) == 10 and shortfall(game, [0]) == 15
   expect game.call_trapper() and shortfall(game, game.tarred()) == 10

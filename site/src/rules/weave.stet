@@ -47,7 +47,7 @@ spec fn circle_dice(level: Level, strands: [Strand], circle: Circle) -> Int {
 pub fn weave(level: Level, number: NetNumber) -> List<Strand> {
   claim result.size <= level.most_strands and every strand in result { strand.from != strand.to }
 
-  // It holds the lion, and there's no quick way out.
+  // It holds the lion, and no cut is quick.
   claim not frees_lion(result, [])
   claim cheapest_cut(result).dice >= 10
 

@@ -1,11 +1,11 @@
 // What the chalked strands would come to.
 import icons { Icon }
 import ../play
-import ../rules/outlook { bites_to_come }
+import ../rules/outlook { bites_left_in_game }
 import ../words { count_dice }
 
 pub view Planner() {
-  live bites = bites_to_come(play.game)
+  live bites = bites_left_in_game(play.game)
 
   <section class="planner" aria-label="Your plan" tabindex="-1">
     <Icon name={icons.pencil}/>
