@@ -39,8 +39,11 @@ pub fn can_be_cut_sparing(strands: [Strand], spared: [Int]) -> Bool {
   is_free(strands, others)
 }
 
-// The positions of some strands that free the lion, and how many dice they come to.
+// The positions of some strands that free the lion, and the total of their printed counts.
 pub data Cut { strands: List<Int>, dice: Int }
+
+// The same, with the total of whatever prices the search was given.
+pub data PricedCut { strands: List<Int>, price: Int }
 
 pub fn dice_on(strands: [Strand], cut: [Int]) -> Int {
   claim result == printed_dice(strands, cut)
@@ -63,25 +66,26 @@ pub fn cheapest_cut(strands: [Strand]) -> Cut {
   }
 
   prices = strands.map(strand => u16(strand.need.count))
-  cheapest_at_prices(strands, prices, []) else panic("a net had no cut")
+  cut = cheapest_at_prices(strands, prices, []) else panic("a net had no cut")
+  Cut { dice: cut.price, strands: cut.strands }
 }
 
 // Any cut leaves the lion in some region, and has to include that region's border. There are only
 // a few thousand regions, so this tries them all. It's none if every cut needs a spared strand.
-pub fn cheapest_at_prices(strands: [Strand], prices: [u16], spared: [Int]) -> Cut? {
+pub fn cheapest_at_prices(strands: [Strand], prices: [u16], spared: [Int]) -> PricedCut? {
   require prices.size == strands.size
   require every at in spared { 0 <= at < strands.size }
   claim if spared.is_empty() { result is not none }
   claim if result is some(cut) {
     frees_lion(strands, cut.strands)
       and spares(cut.strands, spared)
-      and cut.dice == price_of(prices, cut.strands)
+      and cut.price == price_of(prices, cut.strands)
       and every at in cut.strands { 0 <= at < strands.size }
   }
 
   claim every other: List<Int> {
     if frees_lion(strands, other) and spares(other, spared) {
-      result is some(cut) and cut.dice <= price_of(prices, other)
+      result is some(cut) and cut.price <= price_of(prices, other)
     }
   }
 
@@ -111,7 +115,7 @@ pub fn cheapest_at_prices(strands: [Strand], prices: [u16], spared: [Int]) -> Cu
     includes_a_border(strands, prices, spared, other)
   }
 
-  Cut { strands: border(strands, try best), dice: lowest }
+  PricedCut { strands: border(strands, try best), price: lowest }
 }
 
 spec fn border_spares(strands: [Strand], spared: [Int], region: Region) -> Bool {

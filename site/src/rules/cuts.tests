@@ -31,13 +31,13 @@ test "it agrees with trying every set of strands" (ties: Ties) {
   expect cheapest_cut(strands).dice == fewest
 }
 
-fn sample_cut_sparing(spared: List<Int>) -> Cut? {
+fn sample_cut_sparing(spared: List<Int>) -> PricedCut? {
   cheapest_at_prices(sample_strands(), [3, 3, 1, 2, 1, 3, 2], spared)
 }
 
 test "a cut goes round the strands that it has to spare, unless they make a whole tether" {
-  expect sample_cut_sparing([0]) == Cut { strands: [2, 4, 6], dice: 4 }
-  expect sample_cut_sparing([0, 6]) == Cut { strands: [1, 2, 3], dice: 6 }
-  expect sample_cut_sparing([0, 6, 2]) == Cut { strands: [1, 3, 4, 5], dice: 9 }
+  expect sample_cut_sparing([0]) == PricedCut { strands: [2, 4, 6], price: 4 }
+  expect sample_cut_sparing([0, 6]) == PricedCut { strands: [1, 2, 3], price: 6 }
+  expect sample_cut_sparing([0, 6, 2]) == PricedCut { strands: [1, 3, 4, 5], price: 9 }
   expect sample_cut_sparing([1, 6]) is none
 }

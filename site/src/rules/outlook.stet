@@ -1,5 +1,5 @@
 // How things stand in a game that's under way.
-import ./cuts { Cut, cheapest_at_prices, price_of, printed_dice, spares }
+import ./cuts { cheapest_at_prices, price_of, printed_dice, spares }
 import ./freedom { find_hold, frees_lion, is_tether, no_path_leaves }
 import ./game { Game, bites_per_turn, empty_slots, turn_count }
 import ./net { End, Region, Strand, is_inside, with_knot }
@@ -16,19 +16,21 @@ pub spec fn is_open(game: Game, cut: [Int]) -> Bool {
   frees_lion(game.strands, cut) and spares(cut, game.tarred())
 }
 
+pub data NearestCut { strands: List<Int>, dice_missing: Int }
+
 // The open cut that's missing the fewest dice, given the bites so far. Of several, it's the one
 // with the lowest printed count, so a strand that broke for nothing isn't part of it.
-pub fn nearest_cut(game: Game) -> Cut {
+pub fn nearest_cut(game: Game) -> NearestCut {
   claim never panics
   claim is_open(game, result.strands)
   claim every at in result.strands { 0 <= at < game.strands.size }
-  claim result.dice == empty_slots(game, result.strands)
+  claim result.dice_missing == empty_slots(game, result.strands)
   claim every other: List<Int> {
-    if is_open(game, other) { result.dice <= empty_slots(game, other) }
+    if is_open(game, other) { result.dice_missing <= empty_slots(game, other) }
   }
 
   claim every other: List<Int> {
-    if is_open(game, other) and empty_slots(game, other) == result.dice {
+    if is_open(game, other) and empty_slots(game, other) == result.dice_missing {
       printed_dice(game.strands, result.strands) <= printed_dice(game.strands, other)
     }
   }
@@ -53,7 +55,7 @@ pub fn nearest_cut(game: Game) -> Cut {
 
   prove every cut: List<Int> { 0 <= filled_slots(game, cut) < empty_slot_price }
   cut = cheapest_at_prices(game.strands, prices, game.tarred()) else panic("every cut is tarred")
-  Cut { dice: game.dice_missing_from(cut.strands), strands: cut.strands }
+  NearestCut { dice_missing: game.dice_missing_from(cut.strands), strands: cut.strands }
 }
 
 pub fn bites_left_in_game(game: Game) -> Int {

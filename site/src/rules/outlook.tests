@@ -6,9 +6,9 @@ import ./samples { sample_game, strand }
 
 test "bites can bring a dearer cut nearer than the cheapest" {
   var game = sample_game([3, 3])
-  expect nearest_cut(game) == Cut { strands: [2, 4, 6], dice: 4 }
+  expect nearest_cut(game) == NearestCut { strands: [2, 4, 6], dice_missing: 4 }
   expect game.bite(0, 5) and game.bite(1, 5)
-  expect nearest_cut(game) == Cut { strands: [5, 6], dice: 3 }
+  expect nearest_cut(game) == NearestCut { strands: [5, 6], dice_missing: 3 }
 }
 
 test "a plan counts the dice still missing, and finds the path that it leaves" {

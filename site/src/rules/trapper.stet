@@ -35,7 +35,7 @@ pub fn shortfall(game: Game, tarred: [Int]) -> Int? {
 
   prices = List.filled_by(game.strands.size, at => u16(game.dice_missing(at)))
   prove every cut: List<Int> { price_of(prices, cut) == empty_slots(game, cut) }
-  cheapest_at_prices(game.strands, prices, tarred)?.dice
+  cheapest_at_prices(game.strands, prices, tarred)?.price
 }
 
 // What the shortfall would be if he tarred one more strand.
@@ -121,7 +121,7 @@ pub fn make_first_tar_in_any_game(game: Game) -> Trapper {
 
     if (strand.from == :lion or strand.to == :lion)
         and game.bites[at].is_empty()
-        and cheapest_at_prices(game.strands, counts, [at])?.dice == cheapest
+        and cheapest_at_prices(game.strands, counts, [at])?.price == cheapest
         and shortfall_with(game, [], at) == now {
       return Trapper { tarred: [at], deed: :tarred(at) }
     }

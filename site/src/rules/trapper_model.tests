@@ -82,7 +82,7 @@ fn compare_whole_game(seed: Int, has_trapper: Bool) {
       if fits { model.slots[at] -= 1 }
       if fits and eyed == at { eyed = none }
       expect (game.status() == :freed) == (model.shortfall([]) == 0)
-      expect nearest_cut(game).dice == model.shortfall([])
+      expect nearest_cut(game).dice_missing == model.shortfall([])
       if game.status() == :freed { return }
       if rng.chance(0.2) { _ = game.reroll() }
       expect game.tarred() == model.tarred and game.eyed() == eyed

@@ -76,7 +76,7 @@ fn mouse_room() -> Patch {
 
 live mood: Mood = if play.status == :freed {
   :joyful
-} else if play.status == :playing and nearest_cut(play.game).dice <= 3 {
+} else if play.status == :playing and nearest_cut(play.game).dice_missing <= 3 {
   :hopeful
 } else if play.game.turns_done >= 7 {
   :afraid
