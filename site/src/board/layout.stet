@@ -4,6 +4,7 @@ import math { tau }
 import random { Rng }
 import ../rules/need { Count }
 import ../rules/net { End, Strand, max_knots }
+import ./extent { extent_of }
 import ./point { Point }
 
 pub table Shape | width: F64 | height: F64 {
@@ -98,10 +99,12 @@ fn Rope.separates_ends_of(self, other: Rope) -> Bool {
 fn Layout.has_false_tie(self, strands: [Strand]) -> Bool {
   ends = net.ends_of(strands)
   for end in ends {
-    (place, reach) = (@place(end), corner(end).length() + least_clearance)
+    (place, reach) = (@place(end), extent_of(end).picture.length() + least_clearance)
     for other in ends {
       if other == end { continue }
-      if (@place(other) - place).length() < reach + corner(other).length() { return true }
+      if (@place(other) - place).length() < reach + extent_of(other).picture.length() {
+        return true
+      }
     }
 
     for at, strand in strands {
@@ -112,19 +115,11 @@ fn Layout.has_false_tie(self, strands: [Strand]) -> Bool {
       }
 
       tag_reach = tag_size(strand.need.count) / 2.0 + Point(least_clearance, least_clearance)
-      if escape(place, rope.tag, tag_reach + corner(end)) != Point {} { return true }
+      if escape(place, rope.tag, tag_reach + extent_of(end).picture) != Point {} { return true }
     }
   }
 
   false
-}
-
-// The step from an end's place to a corner of its picture, no part of which is farther away. The
-// lion's is to the outside of his noose.
-table corner(end: End) -> Point {
-  :lion     => Point(70.0, 70.0)
-  :knot(_)  => Point(13.0, 13.0)
-  :stake(_) => Point(25.0, 30.0)
 }
 
 pub fn Layout.place(self, end: End) -> Point { @places[index_of(end)] }
@@ -173,7 +168,7 @@ fn Layout.make_room(edit self, strands: [Strand], ends: [End], at: Int) -> F64 {
   var step = on_board(@shape, tag, clear: reach) - tag
   var crowding = step.length()
   for end in ends {
-    away = escape(tag, @place(end), reach + footprint(end))
+    away = escape(tag, @place(end), reach + extent_of(end).for_tags)
     @move_end(end, away * -0.5)
     step += away
     crowding = max(crowding, away.length())
@@ -195,12 +190,6 @@ fn Layout.make_room(edit self, strands: [Strand], ends: [End], at: Int) -> F64 {
 
   @move_tag(strands, at, step * 0.5)
   crowding
-}
-
-table footprint(end: End) -> Point {
-  :lion     => Point(80.0, 80.0)
-  :knot(_)  => Point(10.0, 10.0)
-  :stake(_) => Point(18.0, 24.0)
 }
 
 // The shortest step that takes `point` out of the box that's within `reach` of `center`.

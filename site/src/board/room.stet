@@ -1,5 +1,6 @@
 // Finds room among the tags for a figure to stand in.
 import ../rules/net { End, Strand, ends_of }
+import ./extent { extent_of }
 import ./layout { Layout, Shape, tag_size }
 import ./point { Point }
 
@@ -21,10 +22,8 @@ pub fn tag_patches(layout: Layout, strands: [Strand]) -> List<Patch> {
   })
 }
 
-table end_size(end: End) -> Point {
-  :lion     => Point(150.0, 150.0)
-  :knot(_)  => Point(24.0, 24.0)
-  :stake(_) => Point(30.0, 50.0)
+fn end_patch(layout: Layout, end: End) -> Patch {
+  Patch { center: layout.place(end), size: extent_of(end).body * 2.0 }
 }
 
 // Room beside a strand's tag, or on top of it if that's as near, and off the lion.
@@ -36,8 +35,8 @@ pub fn room_by_tag(
   at: Int,
 ) -> Patch {
   wish = layout.rope(strands, at).tag - Point(0.0, 1.0)
-  ends = ends_of(strands).map(end => Patch { center: layout.place(end), size: end_size(end) })
-  lion = Patch { center: layout.place(:lion), size: end_size(:lion) }
+  ends = ends_of(strands).map(end => end_patch(layout, end))
+  lion = end_patch(layout, :lion)
   near = find_room(layout.shape, taken + [lion], size, wish)
   tidy = find_room(layout.shape, taken + ends, size, wish)
   detour = (tidy.center - wish).length() - (near.center - wish).length()
