@@ -90,8 +90,7 @@ pub fn Night.end_turn(edit self) -> Bool {
   }
 
   is_accepted = @game.end_turn()
-  tarred = @game.tarred()
-  @chalk.retain(at => not tarred.has(at))
+  take_chalk_off_tar(edit @chalk, @game)
   is_accepted
 }
 
@@ -104,9 +103,15 @@ pub fn Night.call_trapper(edit self) -> Bool {
   claim if @is_under_way() { old @is_under_way() }
 
   is_accepted = @game.call_trapper()
-  tarred = @game.tarred()
-  @chalk.retain(at => not tarred.has(at))
+  take_chalk_off_tar(edit @chalk, @game)
   is_accepted
+}
+
+// This isn't a method, since a night that has chalk on tar breaks its claims and can't be passed
+// on.
+fn take_chalk_off_tar(edit chalk: List<Int>, game: Game) {
+  tarred = game.tarred()
+  chalk.retain(at => not tarred.has(at))
 }
 
 spec fn after_bite(game: Game, place: Int, strand: Int) -> (Bool, Game) {

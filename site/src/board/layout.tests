@@ -17,58 +17,52 @@ test "tags have room, ropes never cross, and no knot or stake touches what it is
   for number in 1..=20 { expect faults(level, number, shape) == [] }
 }
 
-test "nets that once came out crowded on a phone have room" {
-  for number in [667, 2394] { expect faults(:net, number, :tall) == [] }
-  for number in [867, 2275, 2978] { expect faults(:great, number, :tall) == [] }
-}
-
-test "nets that once used up all their tries on a phone have room" {
-  set_time_limit(2m)
-  expect faults(:great, each(3589, 14_032, 37_496), :tall) == []
-}
-
 test "any net is drawn clearly on either board" (level: Level, number: NetNumber, shape: Shape) {
   set_time_limit(2m)
   expect faults(level, number, shape) == []
 }
 
-// A drawn number is seldom a hard one, so these are some of the hardest among 60,000 King's nets.
-const crowded_nets: List<NetNumber> = [3589, 11_581, 14_032, 37_496, 42_708]
-type CrowdedChoice = Int where 0 <= it < 5
+// What once went wrong on the upright board. `hardest` marks some of the most crowded among 60,000
+// King's nets, three of which used up all their tries.
+type Trouble = crowded | hardest | false_tie
 
-test "the most crowded nets don't depend on a lucky seed" (choice: CrowdedChoice, seed: Int) {
+const troubled_nets: List<(Trouble, Level, NetNumber)> = [
+  (:crowded, :net, 667),
+  (:crowded, :net, 2394),
+  (:crowded, :great, 867),
+  (:crowded, :great, 2275),
+  (:crowded, :great, 2978),
+  (:hardest, :great, 3589),
+  (:hardest, :great, 11_581),
+  (:hardest, :great, 14_032),
+  (:hardest, :great, 37_496),
+  (:hardest, :great, 42_708),
+  (:false_tie, :net, 5368),
+  (:false_tie, :net, 5609),
+  (:false_tie, :net, 7033),
+  (:false_tie, :net, 10_837),
+  (:false_tie, :net, 23_665),
+  (:false_tie, :net, 24_181),
+  (:false_tie, :net, 28_689),
+  (:false_tie, :net, 36_162),
+  (:false_tie, :great, 14_481),
+  (:false_tie, :great, 19_610),
+]
+
+test "every net that once went wrong is drawn clearly" {
   set_time_limit(2m)
-  expect faults_with_seed(:great, crowded_nets[choice], :tall, seed) == []
+  (_, level, number) = troubled_nets[each(0..troubled_nets.size)]
+  expect faults(level, number, :tall) == []
+}
+
+// A drawn number is seldom a hard one, so this draws the seed instead.
+test "the most crowded nets don't depend on a lucky seed" (choice: u8, seed: Int) {
+  set_time_limit(2m)
+  hardest = troubled_nets.filter(((trouble, _, _)) => trouble == :hardest)
+  (_, level, number) = hardest[Int(choice) % hardest.size]
+  expect faults_with_seed(level, number, :tall, seed) == []
 }
 
 test "two tags aren't left overlapping because the steps that would part them cancel out" {
   expect faults_with_seed(:great, 3589, :tall, 4095) == []
-}
-
-const once_misleading: List<(Level, NetNumber)> = [
-  (:net, 5368),
-  (:net, 5609),
-  (:net, 7033),
-  (:net, 10_837),
-  (:net, 23_665),
-  (:net, 24_181),
-  (:net, 28_689),
-  (:great, 14_481),
-  (:great, 19_610),
-]
-
-// A knot is 26 wide, and the thickest rope 14.5.
-test "nets that once had a knot on another rope leave half a knot's width" {
-  set_time_limit(2m)
-  for (level, number) in once_misleading {
-    strands = weave(level, number)
-    layout = Layout(strands, level.sides, :tall, number)
-    for knot in net.ends_of(strands).filter(end => end is :knot(_)) {
-      for at, strand in strands {
-        if strand.from == knot or strand.to == knot { continue }
-        (place, rope) = (layout.place(knot), layout.rope(strands, at))
-        expect (place.nearest_on(rope.from, rope.to) - place).length() - 13.0 - 7.25 >= 13.0
-      }
-    }
-  }
 }

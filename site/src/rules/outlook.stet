@@ -1,4 +1,4 @@
-// How things stand in a game that's under way.
+// How things stand in a game: its nearest cut, the bites left, a plan, and which strands are slack.
 import ./cuts { cheapest_at_prices, price_of, printed_dice, spares }
 import ./freedom { find_hold, frees_lion, is_tether, no_path_leaves }
 import ./game { Game, bites_per_turn, empty_slots, turn_count }

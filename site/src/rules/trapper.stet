@@ -38,8 +38,9 @@ pub fn shortfall(game: Game, tarred: [Int]) -> Int? {
   cheapest_at_prices(game.strands, prices, tarred)?.price
 }
 
-// What the shortfall would be if he tarred one more strand.
-pub fn shortfall_with(game: Game, tarred: [Int], strand: Int) -> Int? {
+// What the shortfall would be if he tarred one more strand. The spec functions below need this. A
+// list that they join has no limit on its size, so they can't pass it to `shortfall` themselves.
+fn shortfall_with(game: Game, tarred: [Int], strand: Int) -> Int? {
   require every at in tarred { 0 <= at < game.strands.size }
   require 0 <= strand < game.strands.size
   claim terminates

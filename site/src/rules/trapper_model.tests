@@ -1,5 +1,5 @@
-// A slow trapper, written from the ticket's words. It tries every set of strands, and shares only
-// `is_free` with the real one.
+// A slow trapper, written from the rules in README.md. It tries every set of strands, and shares
+// only `is_free` with the real one.
 import random { Rng }
 import ./freedom { is_free }
 import ./game { Game, roll_count }
