@@ -1,4 +1,4 @@
-import test_tabs { css }
+import test_tabs { css, open_tab }
 import ../helpers { advice, bite, dice_on, end_turn, open_sample, plan_text, tag }
 
 with test_tabs
@@ -43,4 +43,13 @@ test "a strand that no longer holds the lion fades, and says so" {
   expect tab.count(css(".strand.slack")) == 1 and tab.count(css("#rope-5.slack")) == 1
   tab.click(tag(5))
   expect advice(tab) == "That strand is slack, so cutting it won't help."
+}
+
+test "README.md's example runs as shown" {
+  tab = open_tab("/?net=snare-116")
+  expect tab.count(css(".stake")) == 3
+  tab.click(css(".need", text: "sum 10"))
+  expect plan_text(tab) == "The red path would still hold him. Your plan lacks 2 dice so far."
+  for label in ["odd", "sum 6", "sum 16"] { tab.click(css(".need", text: label)) }
+  expect plan_text(tab) == "This cut would free him. It lacks 10 dice, and you have 20 bites left."
 }
